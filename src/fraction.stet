@@ -1,0 +1,72 @@
+// Exact fractions, and closed ranges of them.
+
+pub type Positive = Int where it > 0
+
+// A fraction needn't be in its lowest terms, so compare two by `is_at_most`, and not by `==`.
+pub data Fraction { numerator: Int, denominator: Positive }
+
+pub fn Fraction.new(numerator: Int, denominator: Positive = 1) -> Fraction {
+  Fraction { numerator, denominator }
+}
+
+pub fn Fraction.is_at_most(self, other: Fraction) -> Bool {
+  i128(@numerator) * other.denominator <= i128(other.numerator) * @denominator
+}
+
+// Returns the multiple of `spacing` that's nearest. A tie goes to the higher one.
+pub fn Fraction.round_to(self, spacing: Positive) -> Int {
+  claim result % spacing == 0
+  claim -spacing * @denominator < 2 * (result * @denominator - @numerator) <= spacing * @denominator
+
+  width = spacing * @denominator
+  (2 * @numerator + width).floor_div(2 * width) * spacing
+}
+
+proof fn order_is_transitive(a: Fraction, b: Fraction, c: Fraction) {
+  claim if a.is_at_most(b) and b.is_at_most(c) { a.is_at_most(c) }
+}
+
+// Both ends belong to the range. It's empty if `low` is above `high`.
+pub data Interval { low: Fraction, high: Fraction }
+
+// The values of which `count` together come to between `least` and `most`.
+pub fn Interval.dividing(least: Int, most: Int, count: Positive) -> Interval {
+  Interval { low: Fraction(least, count), high: Fraction(most, count) }
+}
+
+pub fn Interval.has(self, value: Fraction) -> Bool {
+  @low.is_at_most(value) and value.is_at_most(@high)
+}
+
+pub fn Interval.is_empty(self) -> Bool {
+  claim every value: Fraction {
+    if @has(value) { not result }
+  } by {
+    order_is_transitive(@low, value, @high)
+  }
+
+  claim result or @has(@low)
+
+  not @low.is_at_most(@high)
+}
+
+pub fn Interval.intersection(self, other: Interval) -> Interval {
+  claim every value: Fraction { result.has(value) == (@has(value) and other.has(value)) } by {
+    order_is_transitive(@low, other.low, value)
+    order_is_transitive(other.low, @low, value)
+    order_is_transitive(value, @high, other.high)
+    order_is_transitive(value, other.high, @high)
+  }
+
+  Interval {
+    low: if @low.is_at_most(other.low) { other.low } else { @low },
+    high: if @high.is_at_most(other.high) { @high } else { other.high },
+  }
+}
+
+pub fn Interval.nearest_to(self, target: Fraction) -> Fraction {
+  require not @is_empty()
+  claim @has(result)
+
+  if target.is_at_most(@low) { @low } else if @high.is_at_most(target) { @high } else { target }
+}
