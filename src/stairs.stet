@@ -1,0 +1,29 @@
+// The stair as the builder describes it, before any steps are chosen.
+import ./fraction { Positive }
+import ./lengths { Height, Length, Ruler }
+
+// Both ends are allowed.
+pub data Bounds { least: Positive, most: Positive } where least <= most
+
+pub data Limits {
+  rise: Bounds,     // the height of a step
+  going: Bounds,    // the level distance from one riser to the next
+  stride: Bounds?,  // two rises and a going
+  steps: Bounds,    // the number of rises in a flight
+}
+
+// A floor or a landing. Packing goes on the bare structure, and the finish goes on the packing.
+pub data Level { name: Text, height: Height, max_packing: Length, finish: Length }
+
+// The finished height with no packing.
+pub fn Level.lowest(self) -> Int { @height + @finish }
+
+// The finished height with all the packing that's allowed.
+pub fn Level.highest(self) -> Int { @height + @max_packing + @finish }
+
+// `length` is the space from the first riser to the last, and `finish` is that of the treads.
+pub data Flight { name: Text, length: Length, finish: Length }
+
+// Flight i climbs from level i to level i + 1.
+pub data Stair { ruler: Ruler, limits: Limits, levels: List<Level>, flights: List<Flight> }
+  where flights.size >= 1, levels.size == flights.size + 1
