@@ -5,6 +5,8 @@ import ./lengths { Height, Length, Ruler }
 // Both ends are allowed.
 pub data Bounds { least: Positive, most: Positive } where least <= most
 
+pub fn Bounds.has(self, value: Int) -> Bool { @least <= value <= @most }
+
 pub data Limits {
   rise: Bounds,     // the height of a step
   going: Bounds,    // the level distance from one riser to the next

@@ -1,0 +1,21 @@
+// Stairs for the other tests to share.
+import ./stair_file
+import ./stairs { Stair }
+
+// Builds a stair from the fields of its levels and flights, taken in turn from the bottom.
+pub fn stair(limits: Str, entries: [Str]) -> Stair {
+  var text = limits.replace(";", "\n")
+  for index, fields in entries {
+    start = if index % 2 == 0 { "level L{index / 2}" } else { "flight F{index / 2}" }
+    text.add("\n{start}: {fields}")
+  }
+
+  stair_file.parse(text) catch mistake { panic("{mistake.describe()}") }
+}
+
+pub const house_limits = "rise 150 to 190; going 230 to 300"
+
+// Builds a house's stair from the fields of its levels, with ample space for each flight.
+pub fn roomy_stair(levels: [Str]) -> Stair {
+  stair(house_limits, levels.join(";length 9000;").split(';').list())
+}

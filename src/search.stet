@@ -1,0 +1,80 @@
+// Finds every whole count of steps for the flights that leaves them a step height in common.
+//
+// Each limit allows one closed range of step heights, so the search climbs a flight at a time and
+// intersects them. It compares every pair of levels, and not just the two ends of each flight,
+// because a landing has to be packed the same for the flight below it and the flight above.
+import ./fraction { Fraction, Interval, Positive }
+import ./stairs { Flight, Level, Limits, Stair }
+
+// Level i is `steps_to[i]` steps above the bottom floor, at any of the step heights in `rises`.
+pub data Plan { steps_to: List<Int>, rises: Interval }
+
+pub fn plans(stair: Stair) -> List<Plan> {
+  var found: List<Plan> = [Plan { steps_to: [0], rises: comfortable_rises(stair.limits) }]
+  for flight in 0..stair.flights.size { found = climb(stair, flight, found) }
+  found
+}
+
+// Continues each plan up one more flight, in every way that works.
+fn climb(stair: Stair, flight: Size, below: [Plan]) -> List<Plan> {
+  (fewest, most) = counts_to_try(stair, flight)
+  var found = List<Plan>()
+  for plan in below {
+    for count in fewest..most + 1 {
+      if add_flight(stair, plan, count) is some(longer) { found.push(longer) }
+    }
+  }
+
+  found
+}
+
+// The fewest and the most steps that could climb a flight, going by the limits on the rise alone.
+pub fn counts_to_try(stair: Stair, flight: Size) -> (Positive, Int) {
+  foot = stair.levels[flight]
+  head = stair.levels[flight + 1]
+  fewest = (head.lowest() - foot.highest()).ceil_div(stair.limits.rise.most)
+  most = (head.highest() - foot.lowest()).floor_div(stair.limits.rise.least)
+  (max(fewest, 1), most)
+}
+
+fn add_flight(stair: Stair, plan: Plan, count: Positive) -> Plan? {
+  if not stair.limits.steps.has(count) { return none }
+
+  flight = plan.steps_to.size - 1
+  total = plan.steps_to[flight] + count
+  var rises = try rises_with_room(stair.limits, stair.flights[flight], count, plan.rises)
+  for level, steps in plan.steps_to {
+    rises = rises.intersection(
+      rises_between(stair.levels[level], stair.levels[flight + 1], total - steps)
+    )
+  }
+
+  if rises.is_empty() { return none }
+  Plan { steps_to: plan.steps_to + [total], rises }
+}
+
+// The step heights within the limits, for which some going within the limits gives a good stride.
+pub fn comfortable_rises(limits: Limits) -> Interval {
+  rises = Interval.dividing(limits.rise.least, limits.rise.most, 1)
+  stride = limits.stride else return rises
+  rises.intersection(
+    Interval.dividing(stride.least - limits.going.most, stride.most - limits.going.least, 2)
+  )
+}
+
+// The step heights at which `count` steps join two levels, with some packing of each.
+pub fn rises_between(lower: Level, upper: Level, count: Positive) -> Interval {
+  Interval.dividing(upper.lowest() - lower.highest(), upper.highest() - lower.lowest(), count)
+}
+
+// Narrows `rises` to those at which the flight fits its space, since a lower step needs a longer
+// going to make up the stride. Returns none if even the shortest going is too long.
+fn rises_with_room(limits: Limits, flight: Flight, count: Positive, rises: Interval) -> Interval? {
+  goings = count - 1
+  if goings * limits.going.least > flight.length { return none }
+  stride = limits.stride else return rises
+  if goings == 0 { return rises }
+
+  lowest = Fraction(goings * stride.least - flight.length, 2 * goings)
+  rises.intersection(Interval { low: lowest, high: rises.high })
+}
