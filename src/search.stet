@@ -9,6 +9,8 @@ import ./stairs { Flight, Level, Limits, Stair }
 // Level i is `steps_to[i]` steps above the bottom floor, at any of the step heights in `rises`.
 pub data Plan { steps_to: List<Int>, rises: Interval }
 
+pub fn Plan.steps_in(self, flight: Size) -> Int { @steps_to[flight + 1] - @steps_to[flight] }
+
 pub fn plans(stair: Stair) -> List<Plan> {
   var found: List<Plan> = [Plan { steps_to: [0], rises: comfortable_rises(stair.limits) }]
   for flight in 0..stair.flights.size { found = climb(stair, flight, found) }
