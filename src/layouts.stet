@@ -15,6 +15,10 @@ pub data Layout {
 
 pub fn Layout.in_ticks(self, parts: Int) -> Fraction { Fraction(parts, @scale) }
 
+pub fn Layout.finished_height(self, stair: Stair, level: Size) -> Int {
+  stair.levels[level].lowest() * @scale + @packing[level]
+}
+
 // Returns the workable layouts, starting with the one whose step is nearest the middle of the
 // limits.
 pub fn solve(stair: Stair) -> List<Layout> {
