@@ -1,5 +1,5 @@
 // Reads and prints lengths. A length is held as a whole number of ticks.
-import ./fraction { Fraction }
+import ./fraction { Fraction, Interval }
 
 // Both a thousandth and a sixty-fourth are a whole number of ticks.
 pub const ticks_per_unit = 8000
@@ -81,6 +81,11 @@ pub fn Ruler.show(self, ticks: Int) -> Text {
 pub fn Ruler.show_fraction(self, ticks: Fraction) -> Text {
   if ticks.numerator % ticks.denominator == 0 { return @show(ticks.numerator / ticks.denominator) }
   "~{decimal(ticks.round_to(ticks_per_unit / 1000))}"
+}
+
+pub fn Ruler.show_interval(self, ticks: Interval) -> Text {
+  if ticks.high.is_at_most(ticks.low) { return "only {@show_fraction(ticks.low)}" }
+  "{@show_fraction(ticks.low)} to {@show_fraction(ticks.high)}"
 }
 
 type Millionths = Decimal(6)
