@@ -70,3 +70,19 @@ pub fn Interval.nearest_to(self, target: Fraction) -> Fraction {
 
   if target.is_at_most(@low) { @low } else if @high.is_at_most(target) { @high } else { target }
 }
+
+// Returns the same values as ranges that don't overlap, lowest first.
+pub fn merge(take intervals: List<Interval>) -> List<Interval> {
+  intervals.sort_with((a, b) => not b.low.is_at_most(a.low))
+
+  var merged = List<Interval>()
+  for interval in intervals {
+    if merged.last() is some(last) and interval.low.is_at_most(last.high) {
+      if last.high.is_at_most(interval.high) { merged[merged.size - 1].high = interval.high }
+    } else {
+      merged.push(interval)
+    }
+  }
+
+  merged
+}

@@ -24,3 +24,8 @@ test "the nearest value is the target itself, or an end" {
   expect range.nearest_to(Fraction(5)) == Fraction(5)
   expect range.nearest_to(Fraction(9)) == Fraction(20, 3)
 }
+
+test "merging joins ranges that touch or nest, and keeps the gaps" {
+  ranges = [(7, 8), (2, 3), (1, 4), (4, 5)].map(((low, high)) => Interval.dividing(low, high, 1))
+  expect merge(ranges) == [Interval.dividing(1, 5, 1), Interval.dividing(7, 8, 1)]
+}

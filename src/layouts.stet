@@ -81,7 +81,8 @@ fn choose_going(stair: Stair, plan: Plan, rise: Fraction) -> Int {
   max(going - going % (stair.ruler.graduation * rise.denominator), shortest)
 }
 
-fn comfortable_goings(limits: Limits, rise: Fraction) -> (Int, Int) {
+// The shortest and the longest going that suit a rise, over that rise's denominator.
+pub fn comfortable_goings(limits: Limits, rise: Fraction) -> (Int, Int) {
   shortest = limits.going.least * rise.denominator
   longest = limits.going.most * rise.denominator
   stride = limits.stride else return (shortest, longest)

@@ -29,3 +29,13 @@ pub data Flight { name: Text, length: Length, finish: Length }
 // Flight i climbs from level i to level i + 1.
 pub data Stair { ruler: Ruler, limits: Limits, levels: List<Level>, flights: List<Flight> }
   where flights.size >= 1, levels.size == flights.size + 1
+
+// The flights from `first` to `last`, as a stair of their own.
+pub fn Stair.section(self, first: Size, last: Size) -> Stair {
+  Stair {
+    ruler: @ruler,
+    limits: @limits,
+    levels: copy @levels[first..last + 2],
+    flights: copy @flights[first..last + 1],
+  }
+}

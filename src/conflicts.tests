@@ -1,0 +1,50 @@
+import ./lengths { ticks_per_unit }
+import ./samples { house_limits, roomy_stair }
+
+fn alone(limits: Str, entries: [Str]) -> Reason {
+  :misfits(misfits) = diagnose(samples.stair(limits, entries)) else panic("expected a misfit")
+  misfits[0].reason
+}
+
+test "two flights that need different steps are both named" {
+  expect diagnose(roomy_stair(["height 0", "height 320", "height 680"])) == :disagreement([0, 1])
+}
+
+test "a flight between two that disagree isn't blamed" {
+  stair = roomy_stair(["height 0", "height 320, pack 15", "height 490, pack 15", "height 860"])
+  expect diagnose(stair) == :disagreement([0, 2])
+}
+
+test "flights can share a step height and still disagree about their landing" {
+  stair = roomy_stair(["height 0", "height 175", "height 700, pack 20", "height 1240"])
+  expect diagnose(stair) == :disagreement([0, 1, 2])
+}
+
+test "every flight that fails on its own is named" {
+  expect diagnose(roomy_stair(["height 0", "height 250", "height 590", "height 690"])) == :misfits([
+    Misfit { flight: 0, reason: :between_counts(2) },
+    Misfit { flight: 2, reason: :between_counts(1) },
+  ])
+}
+
+test "a flight that's too long is told the least length that would do" {
+  entries = ["height 0", "length 400", "height 510, pack 30"]
+  expect alone(house_limits, entries) == :too_long(3, Fraction(3 * 460 * ticks_per_unit, 3))
+  expect alone("{house_limits}; stride 600 to 640", entries)
+    == :too_long(3, Fraction(3 * 480 * ticks_per_unit, 3))
+}
+
+test "a flight with too many steps is told how many it needs" {
+  expect alone("{house_limits}; steps 2 to 9", ["height 0", "length 9000", "height 1800"])
+    == :count_not_allowed(10, 12)
+}
+
+test "a thick finish can leave nothing to climb" {
+  expect alone(house_limits, ["height 0, finish 50", "length 9000", "height 50"]) == :no_climb
+}
+
+test "no flight is blamed for limits that contradict each other" {
+  stair =
+    samples.stair("{house_limits}; stride 700 to 750", ["height 0", "length 900", "height 340"])
+  expect diagnose(stair) == :limits
+}
