@@ -1,6 +1,8 @@
 // equal-steps [--layout N] [--list N] [FILE]
 import cli
 import io
+import ./conflicts
+import ./explanation
 import ./fraction { Positive }
 import ./layouts
 import ./report
@@ -48,7 +50,10 @@ fn read_stair(file: cli.File?) -> Stair {
 
 fn answer(stair: Stair, number: Positive, max_rows: Size) -> Text {
   workable = layouts.solve(stair)
-  if workable.is_empty() { fail Failure.no_layout("no layout works.") }
+  if workable.is_empty() {
+    fail Failure.no_layout(explanation.explain(stair, conflicts.diagnose(stair)))
+  }
+
   chosen = workable.get(number - 1)
     else fail Failure.bad_input("there's no layout {number}: the last is {workable.size}")
   "{report.summary(stair, workable, max_rows)}\n{report.details(stair, chosen, number)}"

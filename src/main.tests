@@ -5,6 +5,8 @@ const house: Str = embed "../examples/house.stair"
 const house_output: Str = embed "../examples/house.out"
 const porch: Str = embed "../examples/porch.stair"
 const porch_output: Str = embed "../examples/porch.out"
+const tower: Str = embed "../examples/tower.stair"
+const tower_output: Str = embed "../examples/tower.out"
 
 fn with_tool(scene: fn()) {
   scenarios.run(main, autostart: false, files: [("house", house)], scene)
@@ -33,10 +35,9 @@ test "any layout can be marked out, whether or not it's listed" with scenarios {
   })
 }
 
-test "a stair that can't be built exits with 1" with scenarios {
+test "a stair that can't be built exits with 1, and names the flights" with scenarios {
   with_tool(() => {
-    expect run_command("", input: house.replace("pack 15", "pack 1"))
-      == refusal(1, "no layout works.")
+    expect run_command("", input: tower) == CommandResult { exit_code: 1, stderr: tower_output }
   })
 }
 
@@ -52,7 +53,7 @@ test "bad input exits with 2" with scenarios {
 }
 
 test "a damaged file is answered or refused, and never crashes" (position: u16, new_byte: u8?) {
-  var input = copy each(house, porch).bytes
+  var input = copy each(house, porch, tower).bytes
   index = Int(position) % input.size
   if new_byte is some(byte) { input[index] = byte } else { input.truncate(index) }
 

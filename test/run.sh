@@ -25,6 +25,9 @@ diff "$examples/house.out" out
 expect_exit 0 "$PROGRAM" < "$examples/porch.stair"
 diff "$examples/porch.out" out
 
+expect_exit 1 "$PROGRAM" "$examples/tower.stair"
+diff "$examples/tower.out" err
+
 expect_exit 2 "$PROGRAM" missing
 expect_text err 'no such file or folder'
 
