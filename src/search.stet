@@ -3,6 +3,8 @@
 // Each limit allows one closed range of step heights, so the search climbs a flight at a time and
 // intersects them. It compares every pair of levels, and not just the two ends of each flight,
 // because a landing has to be packed the same for the flight below it and the flight above.
+part search_terms, proofs/search
+
 import ./fraction { Fraction, Interval, Positive }
 import ./stairs { Flight, Level, Limits, Stair }
 
@@ -12,40 +14,91 @@ pub data Plan { steps_to: List<Int>, rises: Interval }
 pub fn Plan.steps_in(self, flight: Size) -> Int { @steps_to[flight + 1] - @steps_to[flight] }
 
 pub fn plans(stair: Stair) -> List<Plan> {
-  var found: List<Plan> = [Plan { steps_to: [0], rises: comfortable_rises(stair.limits) }]
-  for flight in 0..stair.flights.size { found = climb(stair, flight, found) }
-  found
-}
+  claim are_all_plans(stair, stair.levels.size, result)
 
-// Continues each plan up one more flight, in every way that works.
-fn climb(stair: Stair, flight: Size, below: [Plan]) -> List<Plan> {
-  (fewest, most) = counts_to_try(stair, flight)
-  var found = List<Plan>()
-  for plan in below {
-    for count in fewest..most + 1 {
-      if add_flight(stair, plan, count) is some(longer) { found.push(longer) }
-    }
+  rises = comfortable_rises(stair.limits)
+  if rises.is_empty() { return [] }
+
+  var found: List<Plan> = [Plan { steps_to: [0], rises }]
+  for flight in 0..stair.flights.size {
+    invariant are_all_plans(stair, flight + 1, found)
+
+    found = climb(stair, flight, found)
   }
 
   found
 }
 
+// Continues each plan up one more flight, in every way that works.
+fn climb(stair: Stair, flight: Size, below: [Plan]) -> List<Plan> {
+  proved require flight < stair.flights.size and are_all_plans(stair, flight + 1, below)
+  claim are_all_plans(stair, flight + 2, result)
+
+  (fewest, most) = counts_to_try(stair, flight)
+  var found = List<Plan>()
+  for index, plan in below {
+    invariant are_exact(stair, flight + 2, found)
+    invariant every done in below[..index] {
+      every count in fewest..most + 1 { is_tried(stair, done, count, found) }
+    }
+
+    for count in fewest..most + 1 {
+      invariant are_exact(stair, flight + 2, found)
+      invariant every done in below[..index] {
+        every other in fewest..most + 1 { is_tried(stair, done, other, found) }
+      }
+
+      invariant every fewer in fewest..count { is_tried(stair, plan, fewer, found) }
+
+      if add_flight(stair, plan, count) is some(longer) { found.push(longer) }
+    }
+  }
+
+  proof none_is_missed(stair, flight, below, found, fewest, most)
+  found
+}
+
 // The fewest and the most steps that could climb a flight, going by the limits on the rise alone.
 pub fn counts_to_try(stair: Stair, flight: Size) -> (Positive, Int) {
+  require flight < stair.flights.size
+  claim counts_are_within(stair, flight, result.0, result.1)
+
   foot = stair.levels[flight]
   head = stair.levels[flight + 1]
   fewest = (head.lowest() - foot.highest()).ceil_div(stair.limits.rise.most)
   most = (head.highest() - foot.lowest()).floor_div(stair.limits.rise.least)
+  proof rise_limits_bound_the_counts(stair, flight, max(fewest, 1), most)
   (max(fewest, 1), most)
 }
 
 fn add_flight(stair: Stair, plan: Plan, count: Positive) -> Plan? {
-  if not stair.limits.steps.has(count) { return none }
+  proved require is_exact(stair, plan) and 1 <= plan.steps_to.size < stair.levels.size
+  spec extended = plan.steps_to + [plan.steps_to[plan.steps_to.size - 1] + count]
+  claim if result is some(longer) { longer.steps_to == extended and is_exact(stair, longer) }
+  claim every rise: Fraction {
+    if suits(stair, extended, rise) { result is not none }
+  }
 
   flight = plan.steps_to.size - 1
   total = plan.steps_to[flight] + count
-  var rises = try rises_with_room(stair.limits, stair.flights[flight], count, plan.rises)
+  prove every rise: Fraction {
+    suits(stair, extended, rise)
+      == (plan.rises.has(rise) and suits_next(stair, plan.steps_to, total, rise))
+  } by {
+    one_more_level(stair, plan.steps_to, total, rise)
+  }
+
+  if not stair.limits.steps.has(count) { return none }
+  with_room = try rises_with_room(stair.limits, stair.flights[flight], count, plan.rises)
+  var rises = with_room
   for level, steps in plan.steps_to {
+    invariant every rise: Fraction {
+      rises.has(rise)
+        == (with_room.has(rise) and every lower in 0..level {
+          joins(stair.levels[lower], stair.levels[flight + 1], total - plan.steps_to[lower], rise)
+        })
+    }
+
     rises = rises.intersection(
       rises_between(stair.levels[level], stair.levels[flight + 1], total - steps)
     )
@@ -57,6 +110,8 @@ fn add_flight(stair: Stair, plan: Plan, count: Positive) -> Plan? {
 
 // The step heights within the limits, for which some going within the limits gives a good stride.
 pub fn comfortable_rises(limits: Limits) -> Interval {
+  claim every rise: Fraction { result.has(rise) == is_comfortable(limits, rise) }
+
   rises = Interval.dividing(limits.rise.least, limits.rise.most, 1)
   stride = limits.stride else return rises
   rises.intersection(
@@ -66,12 +121,19 @@ pub fn comfortable_rises(limits: Limits) -> Interval {
 
 // The step heights at which `count` steps join two levels, with some packing of each.
 pub fn rises_between(lower: Level, upper: Level, count: Positive) -> Interval {
+  claim every rise: Fraction { result.has(rise) == joins(lower, upper, count, rise) }
+
   Interval.dividing(upper.lowest() - lower.highest(), upper.highest() - lower.lowest(), count)
 }
 
 // Narrows `rises` to those at which the flight fits its space, since a lower step needs a longer
 // going to make up the stride. Returns none if even the shortest going is too long.
 fn rises_with_room(limits: Limits, flight: Flight, count: Positive, rises: Interval) -> Interval? {
+  claim every rise: Fraction {
+    (result is some(narrowed) and narrowed.has(rise))
+      == (rises.has(rise) and has_room(limits, flight, count, rise))
+  }
+
   goings = count - 1
   if goings * limits.going.least > flight.length { return none }
   stride = limits.stride else return rises

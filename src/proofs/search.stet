@@ -1,0 +1,100 @@
+// Lemmas for the proof that the search finds exactly the plans that there are.
+part of search
+
+// What `suits` asks of one more level, `total` steps above the bottom floor.
+spec fn suits_next(stair: Stair, steps_to: [Int], total: Int, rise: Fraction) -> Bool {
+  flight = steps_to.size - 1
+  0 <= flight < stair.flights.size
+    and stair.limits.steps.least <= total - steps_to[flight] <= stair.limits.steps.most
+    and has_room(stair.limits, stair.flights[flight], total - steps_to[flight], rise)
+    and every lower in 0..steps_to.size {
+      joins(stair.levels[lower], stair.levels[flight + 1], total - steps_to[lower], rise)
+    }
+}
+
+proof fn one_more_level(stair: Stair, steps_to: [Int], total: Int, rise: Fraction) {
+  require steps_to.size >= 1
+  claim suits(stair, steps_to + [total], rise)
+    == (suits(stair, steps_to, rise) and suits_next(stair, steps_to, total, rise))
+}
+
+proof fn rise_limits_bound_the_climb(
+  limits: Limits,
+  foot: Level,
+  head: Level,
+  count: Int,
+  rise: Fraction,
+) {
+  require is_comfortable(limits, rise), joins(foot, head, count, rise)
+  claim head.lowest() - foot.highest() <= count * limits.rise.most
+  claim count * limits.rise.least <= head.highest() - foot.lowest()
+
+  mul_monotonic(rise.numerator, limits.rise.most * rise.denominator, count)
+  mul_monotonic(limits.rise.least * rise.denominator, rise.numerator, count)
+}
+
+proof fn rise_limits_bound_the_counts(stair: Stair, flight: Size, fewest: Int, most: Int) {
+  require flight < stair.flights.size
+
+  spec foot = stair.levels[flight]
+  spec head = stair.levels[flight + 1]
+
+  require fewest == 1 or (fewest - 1) * stair.limits.rise.most < head.lowest() - foot.highest()
+  require (most + 1) * stair.limits.rise.least > head.highest() - foot.lowest()
+
+  claim counts_are_within(stair, flight, fewest, most)
+
+  prove every count: Int {
+    every rise: Fraction {
+      if is_comfortable(stair.limits, rise) and joins(foot, head, count, rise) {
+        fewest <= count <= most
+      }
+    }
+  } by {
+    rise_limits_bound_the_climb(stair.limits, foot, head, count, rise)
+  }
+}
+
+// If `count` more steps can follow `plan`, then that's among the plans found.
+spec fn is_tried(stair: Stair, plan: Plan, count: Int, found: [Plan]) -> Bool {
+  last = plan.steps_to.last() else return true
+  (every rise: Fraction { not suits(stair, plan.steps_to + [last + count], rise) })
+    or any longer in found { longer.steps_to == plan.steps_to + [last + count] }
+}
+
+// The counts of any plan begin with those of a plan that's one flight shorter.
+proof fn none_is_missed(
+  stair: Stair,
+  flight: Size,
+  below: [Plan],
+  found: [Plan],
+  fewest: Int,
+  most: Int,
+) {
+  require counts_are_within(stair, flight, fewest, most)
+  require are_all_plans(stair, flight + 1, below), are_exact(stair, flight + 2, found)
+  require every plan in below {
+    every count in fewest..most + 1 { is_tried(stair, plan, count, found) }
+  }
+
+  claim are_all_plans(stair, flight + 2, found)
+
+  prove every steps_to: List<Int> {
+    every rise: Fraction {
+      if steps_to.size == flight + 2 and suits(stair, steps_to, rise) {
+        any plan in found { plan.steps_to == steps_to }
+      }
+    }
+  } by {
+    spec start = steps_to[..flight + 1]
+    spec count = steps_to[flight + 1] - steps_to[flight]
+    one_more_level(stair, start, steps_to[flight + 1], rise)
+    prove start + [steps_to[flight + 1]] == steps_to
+    prove suits(stair, start, rise)
+    prove joins(stair.levels[flight], stair.levels[flight + 1], count, rise)
+    prove steps_to[flight] >= 0
+    prove fewest <= count <= most
+    prove any plan in below { plan.steps_to == start }
+    prove every plan in below { is_tried(stair, plan, count, found) }
+  }
+}

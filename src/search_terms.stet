@@ -1,0 +1,78 @@
+// The terms in which the search's claims are stated.
+part of search
+
+// Whether `rise` passes every limit, on as many of the stair's levels as `steps_to` covers.
+pub spec fn suits(stair: Stair, steps_to: [Int], rise: Fraction) -> Bool {
+  opaque
+  1 <= steps_to.size <= stair.levels.size
+    and steps_to[0] == 0
+    and is_comfortable(stair.limits, rise)
+    and every upper in 1..steps_to.size {
+      has_room(stair.limits, stair.flights[upper - 1], steps_to[upper] - steps_to[upper - 1], rise)
+        and stair.limits.steps.least
+          <= steps_to[upper] - steps_to[upper - 1]
+          <= stair.limits.steps.most
+        and every lower in 0..upper {
+          joins(stair.levels[lower], stair.levels[upper], steps_to[upper] - steps_to[lower], rise)
+        }
+    }
+}
+
+pub spec fn is_comfortable(limits: Limits, rise: Fraction) -> Bool {
+  scale = rise.denominator
+  limits.rise.least * scale <= rise.numerator <= limits.rise.most * scale
+    and if limits.stride is some(stride) {
+      2 * rise.numerator + limits.going.most * scale >= stride.least * scale
+        and 2 * rise.numerator + limits.going.least * scale <= stride.most * scale
+    } else {
+      true
+    }
+}
+
+pub spec fn has_room(limits: Limits, flight: Flight, count: Int, rise: Fraction) -> Bool {
+  (count - 1) * limits.going.least <= flight.length
+    and if limits.stride is some(stride) {
+      (count - 1) * (stride.least * rise.denominator - 2 * rise.numerator)
+        <= flight.length * rise.denominator
+    } else {
+      true
+    }
+}
+
+pub spec fn joins(lower: Level, upper: Level, count: Int, rise: Fraction) -> Bool {
+  count > 0
+    and (upper.lowest() - lower.highest()) * rise.denominator <= count * rise.numerator
+    and count * rise.numerator <= (upper.highest() - lower.lowest()) * rise.denominator
+}
+
+// The plan's range isn't empty, and holds just the step heights that suit its counts.
+pub spec fn is_exact(stair: Stair, plan: Plan) -> Bool {
+  plan.rises.has(plan.rises.low)
+    and every rise: Fraction { plan.rises.has(rise) == suits(stair, plan.steps_to, rise) }
+}
+
+pub spec fn are_exact(stair: Stair, level_count: Int, found: [Plan]) -> Bool {
+  every plan in found { plan.steps_to.size == level_count and is_exact(stair, plan) }
+}
+
+// The plans are all those that there are for the lowest `level_count` levels.
+pub spec fn are_all_plans(stair: Stair, level_count: Int, found: [Plan]) -> Bool {
+  are_exact(stair, level_count, found) and every steps_to: List<Int> {
+    every rise: Fraction {
+      if steps_to.size == level_count and suits(stair, steps_to, rise) {
+        any plan in found { plan.steps_to == steps_to }
+      }
+    }
+  }
+}
+
+pub spec fn counts_are_within(stair: Stair, flight: Size, fewest: Int, most: Int) -> Bool {
+  flight < stair.flights.size and every count: Int {
+    every rise: Fraction {
+      if is_comfortable(stair.limits, rise)
+          and joins(stair.levels[flight], stair.levels[flight + 1], count, rise) {
+        fewest <= count <= most
+      }
+    }
+  }
+}
