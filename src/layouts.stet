@@ -1,7 +1,10 @@
 // Turns each plan into a layout that can be built, by choosing its step height, going and packing.
+part proofs/layouts
+
 import ./fraction { Fraction, Positive }
+import ./rules
 import ./search { Plan }
-import ./stairs { Limits, Stair }
+import ./stairs { Flight, Limits, Stair }
 
 // A step height is seldom a whole number of ticks. So that nothing is rounded, the lengths here are
 // counted in parts, of which `scale` make a tick.
@@ -22,12 +25,30 @@ pub fn Layout.finished_height(self, stair: Stair, level: Size) -> Int {
 // Returns the workable layouts, starting with the one whose step is nearest the middle of the
 // limits.
 pub fn solve(stair: Stair) -> List<Layout> {
-  var layouts = search.plans(stair).map(plan => lay_out(stair, plan))
-  layouts.sort_with(
-    (a, b) => not distance_from_middle(stair.limits, b)
-      .is_at_most(distance_from_middle(stair.limits, a))
-  )
+  // Nothing outside the builder's limits is offered.
+  claim every layout in result {
+    rules.is_workable(stair, layout) and search.is_exact(stair, layout.plan)
+  }
+
+  // However else the stair could be built, those counts are offered, with that rise in their range.
+  claim every other: Layout {
+    if rules.is_workable(stair, other) {
+      any layout in result {
+        layout.plan.steps_to == other.plan.steps_to
+          and layout.plan.rises.has(other.in_ticks(other.rise))
+      }
+    }
+  } by {
+    workable_layouts_suit(stair, other)
+  }
+
+  var layouts = search.plans(stair).map(plan => lay_out(stair, plan, choose_rise(stair, plan)))
+  layouts.sort_with((a, b) => is_better(stair.limits, a, b))
   layouts
+}
+
+fn is_better(limits: Limits, layout: Layout, other: Layout) -> Bool {
+  not distance_from_middle(limits, other).is_at_most(distance_from_middle(limits, layout))
 }
 
 fn distance_from_middle(limits: Limits, layout: Layout) -> Fraction {
@@ -35,8 +56,13 @@ fn distance_from_middle(limits: Limits, layout: Layout) -> Fraction {
   Fraction((2 * layout.rise - twice_middle).abs(), 2 * layout.scale)
 }
 
-fn lay_out(stair: Stair, plan: Plan) -> Layout {
-  rise = choose_rise(stair, plan)
+// Any rise in the plan's range will do.
+fn lay_out(stair: Stair, plan: Plan, rise: Fraction) -> Layout {
+  proved require plan.steps_to.size == stair.levels.size
+    and search.suits(stair, plan.steps_to, rise)
+  claim result.plan == plan and result.in_ticks(result.rise) == rise
+  claim rules.is_workable(stair, result)
+
   Layout {
     plan,
     scale: rise.denominator,
@@ -49,6 +75,8 @@ fn lay_out(stair: Stair, plan: Plan) -> Layout {
 // A whole floor is more work to pack than a landing, so this aims for the step height that needs no
 // packing at the top or the bottom.
 fn choose_rise(stair: Stair, plan: Plan) -> Fraction {
+  claim plan.rises.has(result)
+
   top = stair.flights.size
   climb = stair.levels[top].lowest() - stair.levels[0].lowest()
   plan.rises.nearest_to(Fraction(climb, plan.steps_to[top]))
@@ -56,6 +84,19 @@ fn choose_rise(stair: Stair, plan: Plan) -> Fraction {
 
 // Sets the stair as low as it can go without cutting any level down.
 fn choose_packing(stair: Stair, plan: Plan, rise: Fraction) -> List<Int> {
+  require plan.steps_to.size == stair.levels.size
+  claim result.size == stair.levels.size
+  claim every i in 0..stair.flights.size {
+    stair.levels[i].lowest() * rise.denominator
+        + result[i]
+        + (plan.steps_to[i + 1] - plan.steps_to[i]) * rise.numerator
+      == stair.levels[i + 1].lowest() * rise.denominator + result[i + 1]
+  }
+
+  claim if search.suits(stair, plan.steps_to, rise) {
+    every i, level in stair.levels { 0 <= result[i] <= level.max_packing * rise.denominator }
+  }
+
   // Where the bottom floor would be if each level in turn had no packing.
   starts = List.filled_by(
     stair.levels.size,
@@ -69,16 +110,30 @@ fn choose_packing(stair: Stair, plan: Plan, rise: Fraction) -> List<Int> {
 // Aims for the middle of the comfortable goings, or less if a flight is short of space. It rounds
 // down to a whole graduation where the limits allow, since that's easier to set out.
 fn choose_going(stair: Stair, plan: Plan, rise: Fraction) -> Int {
+  proved require plan.steps_to.size == stair.levels.size
+    and search.suits(stair, plan.steps_to, rise)
+  claim comfortable_goings(stair.limits, rise).0
+    <= result
+    <= comfortable_goings(stair.limits, rise).1
+  claim fits(stair, plan, stair.flights.size, result, rise.denominator)
+
+  scale = rise.denominator
   (shortest, longest) = comfortable_goings(stair.limits, rise)
+  prove fits(stair, plan, stair.flights.size, shortest, scale)
   var going = (shortest + longest) / 2
   for index, flight in stair.flights {
+    invariant 0 <= going <= longest and fits(stair, plan, index, going, scale)
+
     goings = plan.steps_in(index) - 1
-    if goings > 0 {
-      going = min(going, flight.length * rise.denominator / goings)
-    }
+    if goings == 0 { continue }
+    room = flight.length * scale / goings
+    proof shorter_going_fits(stair, plan, index, going, room, scale)
+    going = min(going, room)
   }
 
-  max(going - going % (stair.ruler.graduation * rise.denominator), shortest)
+  rounded = going - going % (stair.ruler.graduation * scale)
+  proof shorter_going_fits(stair, plan, stair.flights.size, going, rounded, scale)
+  max(rounded, shortest)
 }
 
 // The shortest and the longest going that suit a rise, over that rise's denominator.
