@@ -15,11 +15,16 @@ pub fn Fraction.is_at_most(self, other: Fraction) -> Bool {
 
 // Returns the multiple of `spacing` that's nearest. A tie goes to the higher one.
 pub fn Fraction.round_to(self, spacing: Positive) -> Int {
-  claim result % spacing == 0
-  claim -spacing * @denominator < 2 * (result * @denominator - @numerator) <= spacing * @denominator
+  claim is_nearest(result, spacing, @numerator, @denominator)
 
   width = spacing * @denominator
   (2 * @numerator + width).floor_div(2 * width) * spacing
+}
+
+// Whether `rounded` is a multiple of `spacing`, and within half of one of the fraction.
+pub spec fn is_nearest(rounded: Int, spacing: Positive, numerator: Int, denominator: Int) -> Bool {
+  rounded % spacing == 0
+    and -spacing * denominator < 2 * (rounded * denominator - numerator) <= spacing * denominator
 }
 
 proof fn order_is_transitive(a: Fraction, b: Fraction, c: Fraction) {

@@ -1,5 +1,7 @@
 // Works out where to mark each step. No mark is ever worked out from another.
+import ./fraction { is_nearest }
 import ./layouts { Layout }
+import ./rules
 import ./stairs { Stair }
 
 // The lengths are in ticks, rounded to the ruler's graduation.
@@ -12,11 +14,49 @@ pub data Mark {
 
 // The last mark is that of the level at the head of the flight.
 pub fn for_flight(stair: Stair, layout: Layout, flight: Size) -> List<Mark> {
+  require flight < stair.flights.size
+  claim if rules.is_workable(stair, layout) {
+    result.size == layout.plan.steps_to[flight + 1] - layout.plan.steps_to[flight]
+      and every index, found in result { is_true_mark(stair, layout, flight, index, found) }
+  }
+
   List.filled_by(layout.plan.steps_in(flight), index => mark(stair, layout, flight, index + 1))
+}
+
+// Judges a mark by counting equal steps all the way from the bottom floor.
+pub spec fn is_true_mark(
+  stair: Stair,
+  layout: Layout,
+  flight: Size,
+  index: Int,
+  found: Mark,
+) -> Bool {
+  require flight < stair.flights.size, rules.is_workable(stair, layout)
+
+  bottom = (stair.levels[0].height + stair.levels[0].finish) * layout.scale + layout.packing[0]
+  finished = bottom + found.step * layout.rise
+  structure = if found.step == layout.plan.steps_to[flight + 1] {
+    stair.levels[flight + 1].height * layout.scale + layout.packing[flight + 1]
+  } else {
+    finished - stair.flights[flight].finish * layout.scale
+  }
+
+  graduation = stair.ruler.graduation
+  found.step == layout.plan.steps_to[flight] + index + 1
+    and is_nearest(found.finished, graduation, finished, layout.scale)
+    and is_nearest(found.structure, graduation, structure, layout.scale)
+    and is_nearest(found.along, graduation, index * layout.going, layout.scale)
 }
 
 // `step` is counted from the foot of the flight.
 fn mark(stair: Stair, layout: Layout, flight: Size, step: Int) -> Mark {
+  require flight < stair.flights.size
+  claim if rules.is_workable(stair, layout) {
+    is_true_mark(stair, layout, flight, step - 1, result)
+  } by {
+    if flight > 0 { layouts.flights_add_up(stair, layout, 0, flight) }
+  }
+
   is_last = step == layout.plan.steps_in(flight)
   finish = if is_last { stair.levels[flight + 1].finish } else { stair.flights[flight].finish }
   height = layout.finished_height(stair, flight) + step * layout.rise

@@ -38,7 +38,7 @@ proof fn workable_layouts_suit(stair: Stair, layout: Layout) {
 }
 
 // Since each flight adds up, so do the steps between any two levels.
-proof fn flights_add_up(stair: Stair, layout: Layout, lower: Int, upper: Int) {
+pub proof fn flights_add_up(stair: Stair, layout: Layout, lower: Int, upper: Int) {
   require rules.is_workable(stair, layout), 0 <= lower < upper < stair.levels.size
 
   spec count = layout.plan.steps_to[upper] - layout.plan.steps_to[lower]
