@@ -1,6 +1,7 @@
 // equal-steps [--layout N] [--list N] [FILE]
 import cli
 import io
+import tasks
 import ./conflicts
 import ./explanation
 import ./fraction { Positive }
@@ -8,6 +9,8 @@ import ./layouts
 import ./report
 import ./stair_file
 import ./stairs { Stair }
+
+const max_memory = 2 << 30
 
 // Finds one step height for all the flights of a stair, and prints a marking table.
 //
@@ -59,8 +62,23 @@ fn answer(stair: Stair, number: Positive, max_rows: Size) -> Text {
   "{report.summary(stair, workable, max_rows)}\n{report.details(stair, chosen, number)}"
 }
 
+// Each landing that may be packed by more than a step multiplies the layouts, so a short file could
+// otherwise take all of the machine's memory.
+fn answer_within(memory: Size, stair: Stair, number: Positive, max_rows: Size) -> Text {
+  limits = tasks.Limits { memory }
+  tasks.isolated(
+    limits: limits,
+    () => answer(stair, number, max_rows),
+  ) catch tasks.StopReport(stop) {
+    if stop.reason is not :memory { panic("the search was stopped: {stop}") }
+    fail Failure.unfinished(
+      "there are too many layouts to hold: allow less packing, or narrow the rise"
+    )
+  }
+}
+
 fn run(options: Options) {
-  output = answer(read_stair(options.file), options.layout, options.list)
+  output = answer_within(max_memory, read_stair(options.file), options.layout, options.list)
   io.with_stdout(print => print(output)) catch e {
     fail Failure.unfinished("the output is incomplete: {e}")
   }

@@ -1,5 +1,7 @@
 // These tests run the real main on a simulated machine.
+import sim
 import server/scenarios { CommandResult, run_command, write_file }
+import ./samples
 
 const house: Str = embed "../examples/house.stair"
 const house_output: Str = embed "../examples/house.out"
@@ -60,4 +62,11 @@ test "a damaged file is answered or refused, and never crashes" (position: u16, 
   stair = stair_file.parse(input.utf8_lossy()) catch _ { return }
   output = answer(stair, 1, 10) catch :no_layout(_) { return }
   expect output.contains("Marks, to the nearest")
+}
+
+test "a stair with more layouts than memory holds is stopped with advice" {
+  sim.allow_panics(1)
+  levels = List.filled_by(20, level => "height {level * 1700}, pack 500")
+  stair = samples.roomy_stair(levels.map(level => level[..]))
+  expect answer_within(1 << 22, stair, 1, 10) fails :unfinished(_)
 }

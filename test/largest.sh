@@ -1,0 +1,36 @@
+#!/bin/sh
+# Runs the built program, $PROGRAM, on stairs as large as its numbers allow.
+set -eu
+
+# Prints a stair a kilometre high, whose top floor is $1 above where steps of 170 would put it.
+kilometre_stair() {
+  printf 'rise 150 to 190\ngoing 230 to 300\nstride 550 to 700\nlevel L0: height 0\n'
+  for i in $(seq 1 587); do
+    printf 'flight F%d: length 3000\nlevel L%d: height %d, pack 10\n' "$i" "$i" $((i * 1700 - 5))
+  done
+  printf 'flight Last: length 3000\nlevel Top: height %d\n' $((588 * 1700 + $1))
+}
+
+kilometre_stair 1 | "$PROGRAM" > out
+grep -q '5,880 steps of exactly 170 1/5880 mm' out
+grep -Eq '^ +2939 +499630 ' out
+grep -Eq '^ +2940 +499801 ' out
+grep -Eq '^ +5880 +999601 +999601 +[0-9]+ +Top$' out
+
+code=0
+kilometre_stair 12 | "$PROGRAM" 2> err || code=$?
+[ "$code" = 1 ]
+grep -q "and 'Last' disagree" err
+
+# Every number is at an end of its range.
+"$PROGRAM" > out <<END
+rise 1 to 1000000
+going 0.000125 to 1000000
+stride 0.000125 to 1000000
+steps 3999990 to 9223372036854775807
+marks 1000000
+level Bottom: height -1000000
+flight Only: length 1000000, finish 1000000
+level Top: height 1000000, pack 1000000, finish 1000000
+END
+grep -q '^11 workable layouts' out
