@@ -42,9 +42,12 @@ fn parse_digits(text: Str) -> i128 {
 
 fn parse_fraction(text: Str) -> i128 {
   (above, some(below)) = text.cut('/') else fail NumberError.malformed
+  numerator = parse_digits(above)
   denominator = parse_digits(below)
-  if denominator == 0 { fail NumberError.malformed }
-  exact_ticks(parse_digits(above), denominator)
+
+  // No tape reads 71/4, so that's 7 1/4 without its space.
+  if numerator >= denominator { fail NumberError.malformed }
+  exact_ticks(numerator, denominator)
 }
 
 fn parse_decimal(text: Str) -> i128 {

@@ -2,7 +2,7 @@ test "whole numbers, decimals and fractions are read exactly" {
   expect parse("180") == 1_440_000
   expect parse("-12.5") == -100_000
   expect parse(".001") == 8
-  expect parse(each("7 1/4", "29/4", "7.25", "7.25000000000000000000000")) == 58_000
+  expect parse(each("7 1/4", "7.25", "7.25000000000000000000000")) == 58_000
   expect parse("-7 1/4") == -58_000
   expect parse(each("1/64", "0.015625")) == 125
   expect parse("1000000") == 8_000_000_000
@@ -27,6 +27,10 @@ test "what isn't a number is refused" {
     "9mm",
   )
   expect parse(text) fails :malformed
+}
+
+test "a fraction that has lost its space is refused" {
+  expect parse(each("71/4", "29/4", "1 31/2")) fails :malformed
 }
 
 test "a number is refused rather than rounded" {
