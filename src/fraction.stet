@@ -27,10 +27,6 @@ pub spec fn is_nearest(rounded: Int, spacing: Positive, numerator: Int, denomina
     and -spacing * denominator < 2 * (rounded * denominator - numerator) <= spacing * denominator
 }
 
-proof fn order_is_transitive(a: Fraction, b: Fraction, c: Fraction) {
-  claim if a.is_at_most(b) and b.is_at_most(c) { a.is_at_most(c) }
-}
-
 // Both ends belong to the range. It's empty if `low` is above `high`.
 pub data Interval { low: Fraction, high: Fraction }
 
@@ -46,8 +42,6 @@ pub fn Interval.has(self, value: Fraction) -> Bool {
 pub fn Interval.is_empty(self) -> Bool {
   claim every value: Fraction {
     if @has(value) { not result }
-  } by {
-    order_is_transitive(@low, value, @high)
   }
 
   claim result or @has(@low)
@@ -56,12 +50,7 @@ pub fn Interval.is_empty(self) -> Bool {
 }
 
 pub fn Interval.intersection(self, other: Interval) -> Interval {
-  claim every value: Fraction { result.has(value) == (@has(value) and other.has(value)) } by {
-    order_is_transitive(@low, other.low, value)
-    order_is_transitive(other.low, @low, value)
-    order_is_transitive(value, @high, other.high)
-    order_is_transitive(value, other.high, @high)
-  }
+  claim every value: Fraction { result.has(value) == (@has(value) and other.has(value)) }
 
   Interval {
     low: if @low.is_at_most(other.low) { other.low } else { @low },

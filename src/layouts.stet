@@ -127,12 +127,10 @@ fn choose_going(stair: Stair, plan: Plan, rise: Fraction) -> Int {
     goings = plan.steps_in(index) - 1
     if goings == 0 { continue }
     room = flight.length * scale / goings
-    proof shorter_going_fits(stair, plan, index, going, room, scale)
     going = min(going, room)
   }
 
   rounded = going - going % (stair.ruler.graduation * scale)
-  proof shorter_going_fits(stair, plan, stair.flights.size, going, rounded, scale)
   max(rounded, shortest)
 }
 

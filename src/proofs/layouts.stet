@@ -55,11 +55,6 @@ proof fn fitting_goings_have_room(limits: Limits, flight: Flight, count: Int, la
   require count >= 1, rules.is_comfortable(limits, layout)
   require (count - 1) * layout.going <= flight.length * layout.scale
   claim search.has_room(limits, flight, count, layout.in_ticks(layout.rise))
-
-  mul_monotonic(limits.going.least * layout.scale, layout.going, count - 1)
-  if limits.stride is some(stride) {
-    mul_monotonic(stride.least * layout.scale - 2 * layout.rise, layout.going, count - 1)
-  }
 }
 
 // Whether the lowest `flight_count` flights have room for this going.
@@ -70,17 +65,4 @@ spec fn fits(stair: Stair, plan: Plan, flight_count: Int, going: Int, scale: Int
       plan.steps_to[i + 1] > plan.steps_to[i]
         and (plan.steps_to[i + 1] - plan.steps_to[i] - 1) * going <= stair.flights[i].length * scale
     }
-}
-
-proof fn shorter_going_fits(
-  stair: Stair,
-  plan: Plan,
-  flight_count: Int,
-  going: Int,
-  shorter: Int,
-  scale: Int,
-) {
-  claim if fits(stair, plan, flight_count, going, scale) and shorter <= going {
-    fits(stair, plan, flight_count, shorter, scale)
-  }
 }

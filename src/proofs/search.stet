@@ -28,9 +28,6 @@ proof fn rise_limits_bound_the_climb(
   require is_comfortable(limits, rise), joins(foot, head, count, rise)
   claim head.lowest() - foot.highest() <= count * limits.rise.most
   claim count * limits.rise.least <= head.highest() - foot.lowest()
-
-  mul_monotonic(rise.numerator, limits.rise.most * rise.denominator, count)
-  mul_monotonic(limits.rise.least * rise.denominator, rise.numerator, count)
 }
 
 proof fn rise_limits_bound_the_counts(stair: Stair, flight: Size, fewest: Int, most: Int) {
@@ -89,12 +86,6 @@ proof fn none_is_missed(
     spec start = steps_to[..flight + 1]
     spec count = steps_to[flight + 1] - steps_to[flight]
     one_more_level(stair, start, steps_to[flight + 1], rise)
-    prove start + [steps_to[flight + 1]] == steps_to
-    prove suits(stair, start, rise)
-    prove joins(stair.levels[flight], stair.levels[flight + 1], count, rise)
-    prove steps_to[flight] >= 0
     prove fewest <= count <= most
-    prove any plan in below { plan.steps_to == start }
-    prove every plan in below { is_tried(stair, plan, count, found) }
   }
 }
