@@ -13,3 +13,16 @@
 4. Every mark is the graduation nearest to its true position, however far up the stair it is.
 5. When nothing works, I'm told which flights disagree, and no flight is named that isn't part of the trouble.
 6. My measurements are used exactly as I typed them, or refused.
+
+## Other rules
+- A value that's exactly on a limit is within it.
+- Layouts are listed by how near their rise is to the middle of the rise's limits. In a tie, the one with fewer steps in the lower flights comes first.
+- Within its range, a layout takes the rise nearest to the one that needs no packing on the top or the bottom floor. The stair then sits as low as it can.
+- The going is the middle of those that suit the rise, or less if a flight is short of space. It's rounded down to a graduation, but never below the limits.
+- A mark that's midway between two graduations goes to the higher one.
+- A failure names every flight that fails on its own. If there's none, it names one group that disagrees, favouring the lower flights. There may be another group, which shows once that one is mended.
+- The length that a flight is said to need is rounded up to a graduation.
+- A number has to be a whole count of 1/8000 of the unit, which covers thousandths and sixty-fourths, and no further from 0 than 1,000,000. A fraction has to be less than 1, so that 71/4 isn't taken when 7 1/4 was meant.
+- The lowest rise is at least 1 mm or 1 in. Each level's bare height is above the one before it, and no two flights share a name.
+- Inches are printed as fractions when the graduation and the length are both whole sixty-fourths, and otherwise as decimals.
+- The search stops with exit code 3 if it needs more than 2 GiB. That takes millions of layouts, as from a dozen landings that can each be packed by three steps.
