@@ -1,5 +1,5 @@
 // Finds out why a stair has no layout.
-import ./fraction { Fraction, Interval, Positive }
+import ./fraction { Positive }
 import ./layouts
 import ./search
 import ./stairs { Stair }
@@ -15,7 +15,7 @@ pub type Reason =
   | no_climb                                   // The finishes use up all of its height.
   | between_counts(too_many: Positive)         // One step fewer is too few.
   | count_not_allowed(fewest: Int, most: Int)  // These are the counts that would suit it.
-  | too_long(steps: Int, least_length: Fraction)
+  | too_long(steps: Int, least_length: Int)    // The length is rounded up to a tick.
 
 // Call this only for a stair that has no layout.
 pub fn diagnose(stair: Stair) -> Conflict {
@@ -84,5 +84,6 @@ fn reason_for(stair: Stair, flight: Size) -> Reason {
   // The fewest and highest steps take the least space.
   rise = comfortable.intersection(search.rises_between(foot, head, steps)).high
   (shortest_going, _) = layouts.comfortable_goings(stair.limits, rise)
-  :too_long(steps, Fraction((steps - 1) * shortest_going, rise.denominator))
+  parts = i128(steps - 1) * shortest_going
+  :too_long(steps, Int((parts + rise.denominator - 1) / rise.denominator))
 }

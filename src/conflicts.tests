@@ -31,9 +31,8 @@ test "every flight that fails on its own is named" {
 
 test "a flight that's too long is told the least length that would do" {
   entries = ["height 0", "length 400", "height 510, pack 30"]
-  expect alone(house_limits, entries) == :too_long(3, Fraction(3 * 460 * ticks_per_unit, 3))
-  expect alone("{house_limits}; stride 600 to 640", entries)
-    == :too_long(3, Fraction(3 * 480 * ticks_per_unit, 3))
+  expect alone(house_limits, entries) == :too_long(3, 460 * ticks_per_unit)
+  expect alone("{house_limits}; stride 600 to 640", entries) == :too_long(3, 480 * ticks_per_unit)
 }
 
 test "a flight with too many steps is told how many it needs" {
@@ -55,7 +54,7 @@ test "no flight is blamed for limits that contradict each other" {
 fn check_reason(take single: Stair, reason: Reason) -> Str {
   match reason {
     :too_long(_, least_length) => {
-      single.flights[0].length = least_length.numerator.ceil_div(least_length.denominator)
+      single.flights[0].length = least_length
       expect model.can_build(single, [0])
       single.flights[0].length -= 1
       expect not model.can_build(single, [0])

@@ -35,7 +35,7 @@ fn explain_misfit(stair: Stair, misfit: Misfit) -> Text {
     }
     :too_long(steps, least_length) => {
       // This is rounded up, so that a flight which is given this length does fit.
-      enough = least_length.numerator.ceil_div(least_length.denominator).round_up(ruler.graduation)
+      enough = least_length.round_up(ruler.graduation)
       "needs a length of {ruler.show(enough)} for {steps} steps, but has {ruler.show(flight.length)}."
     }
   }

@@ -24,6 +24,12 @@ test "the length that a flight needs is rounded up" {
     == "Flight 'F0' needs a length of 260 for 2 steps, but has 259."
 }
 
+test "the length that a flight needs can be far beyond the largest that's typed" {
+  expect last_line("rise 1 to 1.001; going 1000000 to 1000000", [
+    "height 0", "length 1", "height 50000",
+  ]) == "Flight 'F0' needs a length of 49950000000 for 49951 steps, but has 1."
+}
+
 test "each other reason has its own words" {
   expect last_line("{house_limits}; steps 2 to 9", ["height 0", "length 0", "height 170"])
     == "Flight 'F0' needs 1 step, but you allow 2 to 9 steps."

@@ -34,3 +34,16 @@ flight Only: length 1000000, finish 1000000
 level Top: height 1000000, pack 1000000, finish 1000000
 END
 grep -q '^11 workable layouts' out
+
+# The longest that a flight can need to be.
+code=0
+"$PROGRAM" 2> err <<END || code=$?
+rise 1 to 1.000125
+going 1000000 to 1000000
+steps 3999999 to 9223372036854775807
+level Bottom: height -1000000
+flight Only: length 0
+level Top: height 1000000, pack 1000000, finish 1000000
+END
+[ "$code" = 1 ]
+grep -q 'needs a length of 3999998000000 for 3999999 steps' err
