@@ -1,3 +1,7 @@
+import random
+import ./numerals
+import ./typist
+
 test "whole numbers, decimals and fractions are read exactly" {
   expect parse("180") == 1_440_000
   expect parse("-12.5") == -100_000
@@ -60,4 +64,37 @@ test "a printed length reads back the same" (ticks: Height, unit: Unit, in_sixty
   ruler = Ruler { unit, graduation: unit.usual_graduation }
   length = if in_sixty_fourths { ticks / 125 * 125 } else { ticks }
   expect parse(ruler.show(length)) == length
+}
+
+fn check_reading(text: Str) {
+  meant = numerals.read(text)?.ticks()
+  ticks = parse(text) catch _ {
+    expect meant is none or (meant is some(huge) and huge.abs() > 1_000_000 * 8000)
+    return
+  }
+
+  expect meant == ticks
+}
+
+test "every short text is read as a person would read it, or refused" {
+  var texts: List<Text> = [""]
+  for _ in 0..6 {
+    texts = texts.flat_map(start => List.filled_by(7, index => "{start}{Char("018./- "[index])}"))
+    for text in texts { check_reading(text) }
+  }
+}
+
+test "a length is read exactly however it's typed, even with a slip of one key" (
+  ticks: Height,
+  seed: u64,
+) {
+  var rng = random.new(seed)
+  typed = typist.number(ticks, edit rng)
+  expect parse(typed) == ticks
+  for at in 0..=typed.size {
+    for key in "0159./-+,e ".chars {
+      check_reading("{typed[..at]}{key}{typed[at..]}")
+      if at < typed.size { check_reading("{typed[..at]}{key}{typed[at + 1..]}") }
+    }
+  }
 }

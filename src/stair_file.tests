@@ -1,3 +1,7 @@
+import random { Rng }
+import ./numerals
+import ./typist
+
 const unit = lengths.ticks_per_unit
 
 const shortest = """
@@ -96,4 +100,154 @@ test "the limits are never made up" {
   expect mistake_in("") == "the step height needs limits, as in 'rise 150 to 190'"
   expect mistake_in("rise 1 to 2") == "the going needs limits, as in 'going 230 to 300'"
   expect mistake_in("rise 1 to 2\ngoing 1 to 2") == "a stair needs at least one flight"
+}
+
+// A length of any size from `least` up, with the ends of the range among them.
+fn any_length(least: Int, edit rng: Rng) -> Int {
+  (rng.below(10.pow(rng.below(12))) * [1, 125, 8000][rng.below(3)]).clamp(least, 1_000_000 * unit)
+}
+
+fn any_bounds(least: Int, edit rng: Rng) -> Bounds {
+  first = any_length(least, edit rng)
+  second = any_length(least, edit rng)
+  Bounds { least: min(first, second), most: max(first, second) }
+}
+
+// A stair that a file can describe, though it could seldom be built.
+fn any_stair(edit rng: Rng) -> Stair {
+  names = ["Hall", "Up to the den", "level 2", "height 5, pack 1", "Étage"]
+  var heights: List<Int> = [-any_length(1, edit rng), any_length(0, edit rng)]
+  for _ in 0..rng.below(5) {
+    heights.push_unique(any_length(0, edit rng) * rng.between(-1, 1))
+  }
+
+  heights.sort()
+
+  var levels = List<Level>(), flights = List<Flight>()
+  for index, height in heights {
+    name = names[rng.below(names.size)]
+    max_packing = any_length(0, edit rng)
+    levels.push(Level { name, height, max_packing, finish: any_length(0, edit rng) })
+    if index == 0 { continue }
+    length = any_length(0, edit rng)
+    flights.push(Flight { name: "{name} {index}", length, finish: any_length(0, edit rng) })
+  }
+
+  limits = Limits {
+    rise: any_bounds(unit, edit rng),
+    going: any_bounds(1, edit rng),
+    stride: if rng.chance(0.5) { any_bounds(1, edit rng) } else { none },
+    steps: if rng.chance(0.5) { any_bounds(1, edit rng) } else { any_steps },
+  }
+
+  graduation = if rng.chance(0.5) { any_length(1, edit rng) } else { [500, 8000][rng.below(2)] }
+  Stair { ruler: Ruler { unit: Unit.all[rng.below(2)], graduation }, limits, levels, flights }
+}
+
+const any_steps = Bounds { least: 1, most: Int.max_value() }
+
+test "a stair is read back exactly, however it's typed" (seed: u64) {
+  var rng = random.new(seed)
+  stair = any_stair(edit rng)
+  expect parse(typist.file(stair, edit rng)) == stair
+}
+
+fn as_ticks(text: Str) -> Text {
+  "{numerals.read(text.trim())?.ticks() else return text} ticks"
+}
+
+// All that a file says, as a person would read it. What makes no sense is kept as it stands, so
+// that no stair can match it.
+fn said_in(text: Str) -> List<Text> {
+  var said = List<Text>(), position = 0
+  for line in text.split('\n') {
+    words = line.cut('#').0.words().list()
+    keyword = words.first() else continue
+    rest = words[1..].join(" ")
+    match keyword {
+      "level" | "flight" => {
+        (name, fields) = rest.cut(':')
+        said.push("{position} {keyword} {name.trim()}")
+        for field in (fields else "").split(',') {
+          (key, value) = field.trim().cut(' ')
+          if not key.is_empty() { said.push("{position} {key} {as_ticks(value else "")}") }
+        }
+
+        position += 1
+      }
+      "units" => said.push("units {rest}")
+      "steps" => said.push("steps {rest.split_text("to").map(end => end.trim().to_int() else 0)}")
+      else => said.push("{keyword} {rest.split_text("to").map(as_ticks).join(" to ")}")
+    }
+  }
+
+  said
+}
+
+// All that a stair holds, in the same words, and whether each may go unsaid.
+fn held_in(stair: Stair) -> Map<Text, Bool> {
+  var held = Map<Text, Bool>()
+  is_metric = stair.ruler.unit is :millimetres
+  held["units {if is_metric { "mm" } else { "in" }}"] = is_metric
+  graduation = stair.ruler.graduation
+  held["marks {graduation} ticks"] = graduation == if is_metric { 8000 } else { 500 }
+
+  limits = stair.limits
+  held["steps {[limits.steps.least, limits.steps.most]}"] = limits.steps == any_steps
+  var ranges: List<(Str, Bounds)> = [("rise", limits.rise), ("going", limits.going)]
+  if limits.stride is some(stride) { ranges.push(("stride", stride)) }
+  for (keyword, range) in ranges {
+    held["{keyword} {range.least} ticks to {range.most} ticks"] = false
+  }
+
+  for index, level in stair.levels {
+    held["{2 * index} level {level.name}"] = false
+    held["{2 * index} height {level.height} ticks"] = false
+    held["{2 * index} pack {level.max_packing} ticks"] = level.max_packing == 0
+    held["{2 * index} finish {level.finish} ticks"] = level.finish == 0
+  }
+
+  for index, flight in stair.flights {
+    held["{2 * index + 1} flight {flight.name}"] = false
+    held["{2 * index + 1} length {flight.length} ticks"] = false
+    held["{2 * index + 1} finish {flight.finish} ticks"] = flight.finish == 0
+  }
+
+  held
+}
+
+// Adds, changes or drops a key or a few, or repeats, drops or joins a line.
+fn with_slip(text: Str, edit rng: Rng) -> Text {
+  var lines = text.lines().map(line => line + "\n")
+  index = rng.below(lines.size)
+  match rng.below(8) {
+    0 => lines.insert(rng.below(lines.size), lines[index].replace("1", "2"))
+    1 => lines[index] = ""
+    2 => lines[index] = lines[index].trim() + [" ", ", "][rng.below(2)]
+    else => {
+      var keys = lines[index].char_list().map(key => "{key}")
+      at = rng.below(keys.size)
+      keys.remove_range(at, min(at + rng.below(3), keys.size))
+      keys.insert(
+        at,
+        ["", "0", "7", ".", "/", "-", ",", ":", "#", " ", "\n", "x", "to"][rng.below(13)],
+      )
+      lines[index] = keys.join("")
+    }
+  }
+
+  lines.join("")
+}
+
+test "a file with a slip in it is refused, or else nothing is ignored or made up" (seed: u64) {
+  var rng = random.new(seed)
+  typed = typist.file(any_stair(edit rng), edit rng)
+  for _ in 0..20 {
+    text = with_slip(typed, edit rng)
+    stair = parse(text) catch _ { continue }
+    said = said_in(text)
+    held = held_in(stair)
+    expect said.filter(fact => not held.has(fact)) == []
+    for fact, may_go_unsaid in held { expect may_go_unsaid or said.has(fact) }
+  }
 }
