@@ -1,0 +1,87 @@
+// Stairs of a real size, drawn at random. They have up to 8 flights of up to 18 steps.
+import random { Rng }
+import ./lengths { Ruler, Unit }
+import ./stairs { Bounds, Flight, Level, Limits, Stair }
+
+// Measures in millimetres, or the same in inches, to a multiple of `grain` ticks.
+data Tape { ticks_per_mm: Int, grain: Int }
+
+fn Tape.snap(self, ticks: Int) -> Int { ticks.floor_div(@grain) * @grain }
+
+fn Tape.between(self, least_mm: Int, most_mm: Int, edit rng: Rng) -> Int {
+  @snap(rng.between(least_mm * @ticks_per_mm, most_mm * @ticks_per_mm))
+}
+
+// It's laid out around one true rise. Then each measurement is spoiled with a chance of `trouble`.
+pub fn stair(trouble: F64, edit rng: Rng) -> Stair {
+  unit = Unit.all[rng.below(2)]
+
+  // A coarse tape makes for ties, and for values that are exactly on a limit.
+  tape = match unit {
+    :millimetres => Tape { ticks_per_mm: 8000, grain: one_of([1, 800, 8000, 80_000], edit rng) }
+    :inches => Tape { ticks_per_mm: 315, grain: one_of([1, 8, 125, 2000], edit rng) }
+  }
+
+  rise = tape.between(160, 180, edit rng)
+  var levels = List<Level>()
+  var flights = List<Flight>()
+  var finished = tape.between(-3000, 500, edit rng)
+  for index in 0..=rng.between(1, 8) {
+    if index > 0 {
+      count = rng.between(1, one_of([3, 8, 18], edit rng))
+      finished += count * rise
+      going = tape.between(if rng.chance(trouble) { 200 } else { 260 }, 330, edit rng)
+      finish = tape.between(0, 40, edit rng)
+      flights.push(Flight { name: "Run {index}", length: (count - 1) * going, finish })
+    }
+
+    max_packing = tape.between(0, one_of([0, 10, 30, 30, 60, 250], edit rng), edit rng)
+    finish = tape.between(0, if rng.chance(trouble) { 400 } else { 40 }, edit rng)
+    error = if rng.chance(trouble) { tape.between(-80, 80, edit rng) } else { 0 }
+    height = finished
+      - tape.snap(rng.between(0, max_packing))
+      - min(finish, 40 * tape.ticks_per_mm)
+      + error
+    lowest_allowed = (levels.last()?.height else height - tape.grain) + tape.grain
+    levels.push(Level {
+      name: "Floor {index}",
+      height: max(height, lowest_allowed),
+      max_packing,
+      finish,
+    })
+  }
+
+  graduation = one_of([1, 125, 500, 800, 4000, 8000], edit rng)
+  Stair {
+    ruler: Ruler { unit, graduation },
+    limits: limits(tape, trouble, edit rng),
+    levels,
+    flights,
+  }
+}
+
+fn limits(tape: Tape, trouble: F64, edit rng: Rng) -> Limits {
+  stride = tape.between(560, if rng.chance(trouble) { 750 } else { 610 }, edit rng)
+  Limits {
+    rise: Bounds {
+      least: tape.between(140, 160, edit rng),
+      most: tape.between(180, 200, edit rng),
+    },
+    going: Bounds {
+      least: tape.between(220, 250, edit rng),
+      most: tape.between(250, 320, edit rng),
+    },
+    stride: if rng.chance(0.5) {
+      Bounds { least: stride, most: stride + tape.between(0, one_of([0, 80], edit rng), edit rng) }
+    } else {
+      none
+    },
+    steps: if rng.chance(trouble) {
+      Bounds { least: rng.between(1, 3), most: rng.between(3, 16) }
+    } else {
+      Bounds { least: 1, most: one_of([18, Int.max_value()], edit rng) }
+    },
+  }
+}
+
+fn one_of(choices: [Int], edit rng: Rng) -> Int { choices[rng.below(choices.size)] }
