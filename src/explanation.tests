@@ -1,4 +1,12 @@
+import random
+import server/scenarios { run_command }
+import ./drawn
+import ./full_model { Rise, Way }
+import ./main
+import ./paper { blanks, exact, shows_range }
 import ./samples { house_limits, roomy_stair }
+import ./stairs { Bounds, Limits }
+import ./typist
 
 fn explained(stair: Stair) -> Text { explain(stair, conflicts.diagnose(stair)) }
 
@@ -53,4 +61,169 @@ test "a disagreement about a landing is told apart from one about the rise" {
 
     Where their rises match, they need different packing on a landing that they share.
     """
+}
+
+fn steps_text(count: Int) -> Text { count.with_noun("step", "steps") }
+
+fn counts_text(fewest: Int, most: Int) -> Text {
+  if fewest == most { steps_text(most) } else { "{fewest} to {most} steps" }
+}
+
+// The ways to build one flight on its own, if it had this length.
+fn ways_with_length(take stair: Stair, flight: Int, length: Int) -> List<Way> {
+  stair.flights[flight].length = length
+  full_model.ways(stair, flight, flight)
+}
+
+const ample_length = 100_000 * 8000
+
+// Checks what's said of a flight that fails on its own, and returns the kind of reason.
+fn check_misfit(stair: Stair, flight: Int, lines: [Str]) -> Text {
+  reason = blanks(lines[0], "Flight '{stair.flights[flight].name}' _")[0]
+  allowed = stair.limits.steps
+  unlimited = Stair {
+    ..stair,
+    limits: Limits { ..stair.limits, steps: Bounds { least: 1, most: 999 } },
+  }
+
+  counts = ways_with_length(unlimited, flight, ample_length).map(way => way.counts[0])
+  if counts.is_empty() { return check_no_count(stair, flight, reason, lines[1..]) }
+
+  expect lines.size == 1
+  if not counts.any(count => allowed.least <= count <= allowed.most) {
+    needed = counts_text(counts[0], counts[counts.size - 1])
+    expect reason == "needs {needed}, but you allow {counts_text(allowed.least, allowed.most)}."
+    return "count not allowed"
+  }
+
+  // The length that's asked for is enough, and a graduation less isn't.
+  said = blanks(reason, "needs a length of _ for _ steps, but has _.")
+  enough = exact(said[0])
+  expect enough % stair.ruler.graduation == 0 and exact(said[2]) == stair.flights[flight].length
+  expect ways_with_length(stair, flight, enough).any(way => "{way.counts[0]}" == said[1])
+  expect ways_with_length(stair, flight, enough - stair.ruler.graduation).is_empty()
+  "too long"
+}
+
+fn check_no_count(stair: Stair, flight: Int, reason: Str, near_misses: [Str]) -> Text {
+  foot = stair.levels[flight]
+  head = stair.levels[flight + 1]
+  climb = head.height + head.finish - foot.height - foot.finish
+  if climb + head.max_packing <= 0 {
+    expect reason == "has nothing to climb once the finishes are laid." and near_misses.is_empty()
+    return "no climb"
+  }
+
+  (lowest, highest) = full_model.comfortable(stair) else panic("the limits allow a rise")
+  expect shows_range(
+    blanks(reason, "has no whole count of steps with a rise of _.")[0],
+    lowest,
+    highest,
+  )
+
+  // It shows the last count whose steps are too high, if there is one, and the first that's too
+  // low.
+  var too_many = 1
+  while not Rise { parts: climb + head.max_packing, scale: too_many }.is_below(lowest) {
+    too_many += 1
+  }
+
+  expect near_misses.size == min(too_many, 2)
+  for index, line in near_misses {
+    count = too_many + 1 - near_misses.size + index
+    low = Rise { parts: climb - foot.max_packing, scale: count }
+    high = Rise { parts: climb + head.max_packing, scale: count }
+    expect shows_range(blanks(line, "  {steps_text(count)}: _")[0], low, high)
+    expect count == too_many or highest.is_below(low)
+  }
+
+  "between counts"
+}
+
+// Of the groups that disagree, the one that ends lowest, and so on down.
+fn lowest_group(stair: Stair) -> List<Int> {
+  var group = List<Int>()
+  while full_model.can_build(stair, group) {
+    var others = List<Int>()
+    while full_model.can_build(stair, others + group) { others.push(others.size) }
+    group.insert(0, others.size - 1)
+  }
+
+  group
+}
+
+fn check_disagreement(stair: Stair, blocks: [Str]) -> List<Text> {
+  [headline, "On its own, each could have:", listing, verdict] = blocks else panic("{blocks}")
+  named = lowest_group(stair)
+  names = named.map(flight => "'{stair.flights[flight].name}'")
+  expect headline.replace(" and ", ", ") == "no layout works: flights {names.join(", ")} disagree."
+
+  var rows = paper.rows(listing, ["Flight", "Steps", "Range of rise"])
+  for flight in named {
+    for index, way in full_model.ways(stair, flight, flight) {
+      row = rows.remove(0)
+      expect row[0] == if index == 0 { stair.flights[flight].name } else { "" }
+      expect row[1] == "{way.counts[0]}" and shows_range(row[2], way.low, way.high)
+    }
+  }
+
+  expect rows.is_empty()
+
+  is_about_packing = full_model.can_build_apart(stair, named)
+  expect verdict.trim()
+    == if is_about_packing {
+      "Where their rises match, they need different packing on a landing that they share."
+    } else {
+      "They have no rise in common."
+    }
+
+  has_gap = named[named.size - 1] - named[0] >= named.size
+  [
+    if is_about_packing { "packing" } else { "no common rise" },
+    "{min(named.size, 4)} flights{if has_gap { " with a gap" } else { "" }}",
+  ]
+}
+
+// Types a drawn stair into the real main, checks all of its message, and returns what kind it was.
+fn check_failure(seed: u64) -> List<Text> {
+  var rng = random.new(seed)
+  stair = drawn.stair([0.05, 0.2][rng.below(2)], edit rng)
+  flights = List.filled_by(stair.flights.size, flight => flight)
+  run = run_command("", input: typist.file(stair, edit rng))
+  if full_model.can_build(stair, flights) {
+    expect run.exit_code == 0
+    return []
+  }
+
+  expect run.exit_code == 1 and run.stdout == ""
+  message = blanks(run.stderr, "equal-steps: _")[0]
+  if full_model.comfortable(stair) is none {
+    expect message == "no layout works: no rise and going within your limits make up the stride.\n"
+    return ["limits"]
+  }
+
+  blocks = message.split_text("\n\n")
+  failing = flights.filter(flight => not full_model.can_build(stair, [flight]))
+  if failing.is_empty() { return check_disagreement(stair, blocks) }
+
+  ["no layout works.", listing] = blocks else panic("{blocks}")
+  marked = listing.replace("\nFlight", "\n\nFlight")
+  reasons = marked.split_text("\n\n")
+  expect reasons.size == failing.size
+  List.filled_by(failing.size, index => check_misfit(stair, failing[index], reasons[index].lines()))
+}
+
+test "every name, count and range in a failure is true of the stair" (seed: u64) with scenarios {
+  scenarios.run(main.main, autostart: false, () => { _ = check_failure(seed) })
+}
+
+test "the drawn stairs reach each kind of failure" with scenarios {
+  scenarios.run(main.main, autostart: false, () => {
+    var seen = Set<Text>()
+    for seed in 0..1000 { seen.extend(check_failure(u64(seed))) }
+    reasons = ["limits", "no climb", "between counts", "count not allowed", "too long"]
+    for kind in reasons { expect seen.has(kind) }
+    groups = ["no common rise", "packing", "2 flights with a gap", "4 flights with a gap"]
+    for kind in groups { expect seen.has(kind) }
+  })
 }

@@ -81,6 +81,27 @@ fn climbs(stair: Stair, first: Int, last: Int, rise: Rise) -> List<Climb> {
   found
 }
 
+// Whether these flights could be built with one step height, if the others weren't there.
+pub fn can_build(stair: Stair, flights: [Int]) -> Bool {
+  edges(stair).any(rise => flights.filter(flight => not flights.has(flight - 1)).all(first => {
+    var last = first
+    while flights.has(last + 1) { last += 1 }
+    not climbs(stair, first, last, rise).is_empty()
+  }))
+}
+
+// The same, if each flight had landings of its own.
+pub fn can_build_apart(stair: Stair, flights: [Int]) -> Bool {
+  edges(stair)
+    .any(rise => flights.all(flight => not climbs(stair, flight, flight, rise).is_empty()))
+}
+
+// The lowest and the highest step that some going makes comfortable.
+pub fn comfortable(stair: Stair) -> (Rise, Rise)? {
+  rises = edges(stair).filter(rise => goings(stair, rise).0 <= goings(stair, rise).1)
+  (try rises.first(), try rises.last())
+}
+
 // Counts of steps that work at every height from `low` to `high`.
 pub data Way { counts: List<Int>, low: Rise, high: Rise }
 

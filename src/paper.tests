@@ -18,17 +18,17 @@ fn cells(line: Str) -> List<Text> {
 // What stands in place of each _ in the pattern. The rest of the text has to match it.
 pub fn blanks(text: Str, pattern: Str) -> List<Text> {
   pieces = pattern.split('_').list()
+  last = pieces.size - 1
+  var rest = text.strip_prefix(pieces[0])?.strip_suffix(pieces[last])
+    else panic("'{text}' isn't '{pattern}'")
   var found = List<Text>()
-  var rest = text.strip_prefix(pieces[0]) else panic("'{text}' isn't '{pattern}'")
-  for piece in pieces[1..] {
-    if piece.is_empty() { return found + ["{rest}"] }
+  for piece in pieces[1..last] {
     (blank, some(after)) = rest.cut_text(piece) else panic("'{text}' isn't '{pattern}'")
     found.push(blank)
     rest = after
   }
 
-  expect rest == ""
-  found
+  found + ["{rest}"]
 }
 
 // A printed length. The true one is within `slack` ticks of it, which is 0 unless it has a ~.
