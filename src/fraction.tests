@@ -29,3 +29,8 @@ test "merging joins ranges that touch or nest, and keeps the gaps" {
   ranges = [(7, 8), (2, 3), (1, 4), (4, 5)].map(((low, high)) => Interval.dividing(low, high, 1))
   expect merge(ranges) == [Interval.dividing(1, 5, 1), Interval.dividing(7, 8, 1)]
 }
+
+test "values are put in order, and equal ones stay as they were" {
+  values = [Fraction(2, 4), Fraction(3), Fraction(-1), Fraction(1, 2)]
+  expect ascending_order(values) == [2, 0, 3, 1]
+}

@@ -42,18 +42,60 @@ pub fn solve(stair: Stair) -> List<Layout> {
     workable_layouts_suit(stair, other)
   }
 
-  var layouts = search.plans(stair).map(plan => lay_out(stair, plan, choose_rise(stair, plan)))
-  layouts.sort_with((a, b) => is_better(stair.limits, a, b))
+  // No counts of steps are offered twice.
+  claim result.all_distinct(layout => layout.plan.steps_to)
+
+  claim rules.are_best_first(stair.limits, result)
+
+  plans = search.plans(stair)
+  rises = plans.map(plan => choose_rise(stair, plan))
+  distances = rises.map(rise => distance_from_middle(stair.limits, rise))
+
+  // A tie is left as the search found it.
+  order = fraction.ascending_order(distances)
+  layouts = order.map(index => lay_out(stair, plans[index], rises[index]))
+
+  prove layouts.size == order.size
+  prove every at, layout in layouts {
+    layout.plan == plans[order[at]] and is_distance(stair.limits, layout, distances[order[at]])
+  }
+
+  prove every index, plan in plans {
+    any layout in layouts { layout.plan == plan }
+  } by {
+    prove order.has(index)
+  }
+
+  prove every later in 0..layouts.size {
+    every earlier in 0..later {
+      layouts[earlier].plan.steps_to != layouts[later].plan.steps_to
+        and rules.comes_before(stair.limits, layouts[earlier], layouts[later])
+    }
+  } by {
+    prove order[earlier] != order[later]
+    prove if order[earlier] < order[later] {
+      rules.has_fewer_lower_down(plans[order[earlier]].steps_to, plans[order[later]].steps_to)
+    }
+
+    prove if order[earlier] > order[later] {
+      rules.has_fewer_lower_down(plans[order[later]].steps_to, plans[order[earlier]].steps_to)
+    }
+
+    distances_give_the_order(
+      stair.limits,
+      layouts[earlier],
+      layouts[later],
+      distances[order[earlier]],
+      distances[order[later]],
+    )
+  }
+
   layouts
 }
 
-fn is_better(limits: Limits, layout: Layout, other: Layout) -> Bool {
-  not distance_from_middle(limits, other).is_at_most(distance_from_middle(limits, layout))
-}
-
-fn distance_from_middle(limits: Limits, layout: Layout) -> Fraction {
-  twice_middle = (limits.rise.least + limits.rise.most) * layout.scale
-  Fraction((2 * layout.rise - twice_middle).abs(), 2 * layout.scale)
+fn distance_from_middle(limits: Limits, rise: Fraction) -> Fraction {
+  twice_middle = (limits.rise.least + limits.rise.most) * rise.denominator
+  Fraction((2 * rise.numerator - twice_middle).abs(), 2 * rise.denominator)
 }
 
 // Any rise in the plan's range will do.

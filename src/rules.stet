@@ -38,3 +38,32 @@ pub spec fn is_comfortable(limits: Limits, layout: Layout) -> Bool {
 pub spec fn is_within(bounds: Bounds, parts: Int, scale: Int) -> Bool {
   bounds.least * scale <= parts <= bounds.most * scale
 }
+
+pub spec fn are_best_first(limits: Limits, layouts: [Layout]) -> Bool {
+  every later in 0..layouts.size {
+    every earlier in 0..later { comes_before(limits, layouts[earlier], layouts[later]) }
+  }
+}
+
+// Its rise is nearer the middle of the limits, or as near and with fewer steps lower down.
+pub spec fn comes_before(limits: Limits, layout: Layout, other: Layout) -> Bool {
+  distance = off_middle(limits, layout) * other.scale
+  other_distance = off_middle(limits, other) * layout.scale
+  distance < other_distance
+    or (distance == other_distance
+      and has_fewer_lower_down(layout.plan.steps_to, other.plan.steps_to))
+}
+
+// Twice the distance from the layout's rise to the middle of the limits, in the layout's parts.
+pub spec fn off_middle(limits: Limits, layout: Layout) -> Int {
+  above_least = layout.rise - limits.rise.least * layout.scale
+  below_most = limits.rise.most * layout.scale - layout.rise
+  max(above_least - below_most, below_most - above_least)
+}
+
+// At the first level where they differ, `steps_to` has taken fewer steps.
+pub spec fn has_fewer_lower_down(steps_to: [Int], other: [Int]) -> Bool {
+  any level in 0..min(steps_to.size, other.size) {
+    steps_to[level] < other[level] and every lower in 0..level { steps_to[lower] == other[lower] }
+  }
+}

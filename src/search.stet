@@ -6,6 +6,7 @@
 part search_terms, proofs/search
 
 import ./fraction { Fraction, Interval, Positive }
+import ./rules
 import ./stairs { Flight, Level, Limits, Stair }
 
 // Level i is `steps_to[i]` steps above the bottom floor, at any of the step heights in `rises`.
@@ -15,13 +16,14 @@ pub fn Plan.steps_in(self, flight: Size) -> Int { @steps_to[flight + 1] - @steps
 
 pub fn plans(stair: Stair) -> List<Plan> {
   claim are_all_plans(stair, stair.levels.size, result)
+  claim are_in_order(result)
 
   rises = comfortable_rises(stair.limits)
   if rises.is_empty() { return [] }
 
   var found: List<Plan> = [Plan { steps_to: [0], rises }]
   for flight in 0..stair.flights.size {
-    invariant are_all_plans(stair, flight + 1, found)
+    invariant are_all_plans(stair, flight + 1, found) and are_in_order(found)
 
     found = climb(stair, flight, found)
   }
@@ -33,11 +35,13 @@ pub fn plans(stair: Stair) -> List<Plan> {
 fn climb(stair: Stair, flight: Size, below: [Plan]) -> List<Plan> {
   proved require flight < stair.flights.size and are_all_plans(stair, flight + 1, below)
   claim are_all_plans(stair, flight + 2, result)
+  claim if are_in_order(below) { are_in_order(result) }
 
   (fewest, most) = counts_to_try(stair, flight)
   var found = List<Plan>()
   for index, plan in below {
     invariant are_exact(stair, flight + 2, found)
+    invariant if are_in_order(below) { are_in_order(found) and all_precede(found, below, index) }
     invariant every done in below[..index] {
       every count in fewest..most + 1 { is_tried(stair, done, count, found) }
     }
@@ -49,6 +53,12 @@ fn climb(stair: Stair, flight: Size, below: [Plan]) -> List<Plan> {
       }
 
       invariant every fewer in fewest..count { is_tried(stair, plan, fewer, found) }
+
+      invariant if are_in_order(below) {
+        are_in_order(found)
+          and all_precede(found, below, index + 1)
+          and every earlier in found { is_before_count(earlier.steps_to, plan.steps_to, count) }
+      }
 
       if add_flight(stair, plan, count) is some(longer) { found.push(longer) }
     }

@@ -76,3 +76,12 @@ pub spec fn counts_are_within(stair: Stair, flight: Size, fewest: Int, most: Int
     }
   }
 }
+
+// Those with fewer steps lower down come first, so no counts are there twice.
+pub spec fn are_in_order(found: [Plan]) -> Bool {
+  every later in 0..found.size {
+    every earlier in 0..later {
+      rules.has_fewer_lower_down(found[earlier].steps_to, found[later].steps_to)
+    }
+  }
+}

@@ -66,3 +66,20 @@ spec fn fits(stair: Stair, plan: Plan, flight_count: Int, going: Int, scale: Int
         and (plan.steps_to[i + 1] - plan.steps_to[i] - 1) * going <= stair.flights[i].length * scale
     }
 }
+
+spec fn is_distance(limits: Limits, layout: Layout, distance: Fraction) -> Bool {
+  distance.numerator == rules.off_middle(limits, layout)
+    and distance.denominator == 2 * layout.scale
+}
+
+proof fn distances_give_the_order(
+  limits: Limits,
+  a: Layout,
+  b: Layout,
+  of_a: Fraction,
+  of_b: Fraction,
+) {
+  require is_distance(limits, a, of_a), is_distance(limits, b, of_b), of_a.is_at_most(of_b)
+  require not of_b.is_at_most(of_a) or rules.has_fewer_lower_down(a.plan.steps_to, b.plan.steps_to)
+  claim rules.comes_before(limits, a, b)
+}

@@ -89,3 +89,21 @@ proof fn none_is_missed(
     prove fewest <= count <= most
   }
 }
+
+// Whether `steps_to` comes before whatever continues `start` by `count` steps or more.
+spec fn is_before_count(steps_to: [Int], start: [Int], count: Int) -> Bool {
+  rules.has_fewer_lower_down(steps_to, start)
+    or (start.size >= 1
+      and steps_to.size == start.size + 1
+      and steps_to[..start.size] == start
+      and steps_to[start.size] < start[start.size - 1] + count)
+}
+
+// Whether the plans found come before whatever continues those below, from `start` on.
+spec fn all_precede(found: [Plan], below: [Plan], start: Size) -> Bool {
+  every later in start..below.size {
+    every earlier in found {
+      rules.has_fewer_lower_down(earlier.steps_to, below[later].steps_to)
+    }
+  }
+}
