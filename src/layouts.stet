@@ -1,6 +1,7 @@
 // Turns each plan into a layout that can be built, by choosing its step height, going and packing.
 part proofs/layouts
 
+import ./agreement
 import ./fraction { Fraction, Positive }
 import ./rules
 import ./search { Plan }
@@ -40,6 +41,14 @@ pub fn solve(stair: Stair) -> List<Layout> {
     }
   } by {
     workable_layouts_suit(stair, other)
+  }
+
+  // The ranges together hold just the step heights with which the stair can be built.
+  claim every rise: Fraction {
+    (any layout in result { layout.plan.rises.has(rise) })
+      == agreement.can_build_at(stair, range_list(0, stair.flights.size), rise)
+  } by {
+    agreement.search_decides(stair, rise)
   }
 
   // No counts of steps are offered twice.

@@ -17,6 +17,9 @@ pub fn Plan.steps_in(self, flight: Size) -> Int { @steps_to[flight + 1] - @steps
 pub fn plans(stair: Stair) -> List<Plan> {
   claim are_all_plans(stair, stair.levels.size, result)
   claim are_in_order(result)
+  claim every rise: Fraction {
+    is_possible(stair, rise) == any plan in result { plan.rises.has(rise) }
+  }
 
   rises = comfortable_rises(stair.limits)
   if rises.is_empty() { return [] }

@@ -18,6 +18,14 @@ pub spec fn suits(stair: Stair, steps_to: [Int], rise: Fraction) -> Bool {
     }
 }
 
+// Whether some counts of steps suit the whole stair at this rise.
+pub spec fn is_possible(stair: Stair, rise: Fraction) -> Bool {
+  opaque
+  any steps_to: List<Int> {
+    steps_to.size == stair.levels.size and suits(stair, steps_to, rise)
+  }
+}
+
 pub spec fn is_comfortable(limits: Limits, rise: Fraction) -> Bool {
   scale = rise.denominator
   limits.rise.least * scale <= rise.numerator <= limits.rise.most * scale
