@@ -1,11 +1,11 @@
 // What it means for some of a stair's flights to agree, stated without regard to how that's
 // decided.
-part proofs/agreement
+part proofs/agreement, proofs/groups
 
 import ./fraction { Fraction }
 import ./rules { is_within }
 import ./search
-import ./stairs { Flight, Limits, Stair }
+import ./stairs { Flight, Limits, Stair, is_section }
 
 // Whether one step height could serve these flights, if the rest weren't there.
 pub spec fn can_build(stair: Stair, flights: [Int]) -> Bool {

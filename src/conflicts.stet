@@ -1,5 +1,8 @@
 // Finds out why a stair has no layout.
-import ./fraction { Positive }
+part proofs/conflicts
+
+import ./agreement { can_build, can_build_at }
+import ./fraction { Fraction, Interval, Positive, covers }
 import ./layouts
 import ./search
 import ./stairs { Stair }
@@ -17,46 +20,149 @@ pub type Reason =
   | count_not_allowed(fewest: Int, most: Int)  // These are the counts that would suit it.
   | too_long(steps: Int, least_length: Int)    // The length is rounded up to a tick.
 
-// Call this only for a stair that has no layout.
 pub fn diagnose(stair: Stair) -> Conflict {
+  proved require not can_build(stair, range_list(0, stair.flights.size))
+
+  // The limits are blamed just when no rise is comfortable.
+  claim (result is :limits)
+    == every rise: Fraction { not search.is_comfortable(stair.limits, rise) }
+
+  // The misfits are just the flights that fail on their own.
+  claim if result is :misfits(misfits) {
+    misfits.size > 0
+      and (every misfit in misfits { 0 <= misfit.flight < stair.flights.size })
+      and every flight in 0..stair.flights.size {
+        (any misfit in misfits { misfit.flight == flight }) == not can_build(stair, [flight])
+      }
+  }
+
+  // The flights that are named do disagree, and each of them is part of the trouble.
+  claim if result is :disagreement(named) {
+    named.size >= 2
+      and are_flights(stair, named)
+      and (every flight in 0..stair.flights.size { can_build(stair, [flight]) })
+      and not can_build(stair, named)
+      and every spared in named { can_build(stair, named.filter(flight => flight != spared)) }
+  }
+
   if search.comfortable_rises(stair.limits).is_empty() { return :limits }
 
   flights = List.filled_by(stair.flights.size, flight => flight)
-  failing = flights.filter(flight => not agree(stair, [flight]))
-  if not failing.is_empty() {
-    return :misfits(failing.map(flight => Misfit { flight, reason: reason_for(stair, flight) }))
+  prove flights == range_list(0, stair.flights.size)
+  var misfits = List<Misfit>()
+  for flight in 0..stair.flights.size {
+    invariant every misfit in misfits {
+      0 <= misfit.flight < flight and not can_build(stair, [misfit.flight])
+    }
+
+    invariant every lower in 0..flight {
+      can_build(stair, [lower]) or any misfit in misfits { misfit.flight == lower }
+    }
+
+    if not agree(stair, [flight]) {
+      misfits.push(Misfit { flight, reason: reason_for(stair, flight) })
+    }
   }
+
+  if not misfits.is_empty() { return :misfits(misfits) }
 
   // Let each flight off in turn, if the others still disagree without it.
   var suspects = flights
   for flight in reverse 0..stair.flights.size {
+    invariant are_flights(stair, suspects) and not can_build(stair, suspects)
+    invariant are_needed(stair, suspects, flight)
+
     others = suspects.filter(suspect => suspect != flight)
+    proof letting_off(stair, suspects, flight)
     if not agree(stair, others) { suspects = others }
   }
 
+  proof it_takes_two(stair, suspects)
   :disagreement(suspects)
 }
 
-// Whether one step height could serve these flights, which are in order, if the rest weren't there.
-// Neighbours also have to agree on the packing of the landing between them.
+// Whether these are flights of the stair, from the bottom up.
+pub spec fn are_flights(stair: Stair, flights: [Int]) -> Bool {
+  every later, flight in flights {
+    0 <= flight < stair.flights.size and every earlier in 0..later { flights[earlier] < flight }
+  }
+}
+
+// Whether one step height could serve these flights, if the rest weren't there. Neighbours also
+// have to agree on the packing of the landing between them.
 fn agree(stair: Stair, flights: [Int]) -> Bool {
+  proved require are_flights(stair, flights)
+  claim result == can_build(stair, flights)
+
   var sections = List<Stair>(), start = 0
+  prove every rise: Fraction { can_build_at(stair, flights[..0], rise) } by {
+    agreement.no_flights_can_build(stair, rise)
+  }
+
   for index, flight in flights {
+    invariant 0 <= start <= index and (index < flights.size or start == index)
+    invariant is_run(flights, start, min(index + 1, flights.size))
+    invariant every rise: Fraction {
+      can_build_at(stair, flights[..start], rise) == all_possible(sections, rise)
+    }
+
     if flights.get(index + 1) == flight + 1 { continue }
-    sections.push(stair.section(flights[start], flight))
+    section = stair.section(flights[start], flight)
+    prove every rise: Fraction {
+      can_build_at(stair, flights[..index + 1], rise)
+        == (can_build_at(stair, flights[..start], rise) and search.is_possible(section, rise))
+    } by {
+      one_more_run(stair, flights, start, index + 1, section, rise)
+    }
+
+    sections.push(section)
     start = index + 1
+  }
+
+  prove flights[..start] == flights
+  share_a_rise(sections)
+}
+
+// Whether one step height could serve these flights, if each had landings of its own.
+pub fn agree_apart(stair: Stair, flights: [Int]) -> Bool {
+  require every flight in flights { 0 <= flight < stair.flights.size }
+  claim result == any rise: Fraction {
+    every flight in flights { can_build_at(stair, [flight], rise) }
+  }
+
+  sections = flights.map(flight => stair.section(flight, flight))
+  prove every rise: Fraction {
+    every index, flight in flights {
+      search.is_possible(sections[index], rise) == can_build_at(stair, [flight], rise)
+    }
+  } by {
+    agreement.section_decides(stair, sections[index], flight, flight, rise)
+    prove range_list(flight, flight + 1) == [flight]
+  }
+
+  prove every rise: Fraction {
+    all_possible(sections, rise) == every flight in flights { can_build_at(stair, [flight], rise) }
   }
 
   share_a_rise(sections)
 }
 
 // Whether one step height could serve all of these separate stairs.
-pub fn share_a_rise(sections: [Stair]) -> Bool {
-  choices = sections.map(section => fraction.merge(search.plans(section).map(plan => plan.rises)))
+fn share_a_rise(sections: [Stair]) -> Bool {
+  claim result == any rise: Fraction { all_possible(sections, rise) }
 
-  // The lowest height that they share, if there is one, starts one of their ranges.
-  starts = choices.flat_map(ranges => ranges.map(range => range.low))
-  starts.any(rise => choices.all(ranges => ranges.any(range => range.has(rise))))
+  choices = sections.map(section => possible_rises(section))
+  prove every rise: Fraction {
+    all_possible(sections, rise) == fraction.all_cover(choices, rise)
+  }
+
+  fraction.have_value_in_common(choices)
+}
+
+fn possible_rises(stair: Stair) -> List<Interval> {
+  claim every rise: Fraction { covers(result, rise) == search.is_possible(stair, rise) }
+
+  fraction.merge(search.plans(stair).map(plan => plan.rises))
 }
 
 // Applies the limits one after another, and blames the one that leaves no count of steps.

@@ -64,7 +64,7 @@ fn explain_disagreement(stair: Stair, flights: [Int]) -> Text {
 
   names = flights.map(flight => "'{stair.flights[flight].name}'")
   last = names.size - 1
-  verdict = if conflicts.share_a_rise(separate) {
+  verdict = if conflicts.agree_apart(stair, flights) {
     "Where their rises match, they need different packing on a landing that they share."
   } else {
     "They have no rise in common."

@@ -1,4 +1,5 @@
 // Exact fractions, and closed ranges of them.
+part proofs/fraction
 
 pub type Positive = Int where it > 0
 
@@ -85,10 +86,17 @@ pub fn Interval.nearest_to(self, target: Fraction) -> Fraction {
 
 // Returns the same values as ranges that don't overlap, lowest first.
 pub fn merge(take intervals: List<Interval>) -> List<Interval> {
+  claim every value: Fraction { covers(result, value) == covers(old intervals, value) }
+
   intervals.sort_with((a, b) => not b.low.is_at_most(a.low))
 
   var merged = List<Interval>()
-  for interval in intervals {
+  for index, interval in intervals {
+    invariant every value: Fraction { covers(merged, value) == covers(intervals[..index], value) }
+    invariant if merged.last() is some(last) {
+      every later in index..intervals.size { last.low.is_at_most(intervals[later].low) }
+    }
+
     if merged.last() is some(last) and interval.low.is_at_most(last.high) {
       if last.high.is_at_most(interval.high) { merged[merged.size - 1].high = interval.high }
     } else {
@@ -97,4 +105,39 @@ pub fn merge(take intervals: List<Interval>) -> List<Interval> {
   }
 
   merged
+}
+
+pub spec fn covers(intervals: [Interval], value: Fraction) -> Bool {
+  any interval in intervals { interval.has(value) }
+}
+
+// Whether some value is in one of the ranges of every list.
+pub fn have_value_in_common(choices: [List<Interval>]) -> Bool {
+  claim result == any value: Fraction { all_cover(choices, value) }
+
+  prove all_cover(choices, Fraction(0)) or choices.size > 0
+  if choices.is_empty() { return true }
+
+  // The lowest value that they share, if there is one, starts one of their ranges.
+  prove every value: Fraction {
+    if all_cover(choices, value) {
+      any ranges in choices {
+        any range in ranges { all_cover(choices, range.low) }
+      }
+    }
+  } by {
+    a_start_is_shared(choices, value)
+  }
+
+  choices.any(ranges => ranges.any(range => is_in_all(choices, range.low)))
+}
+
+fn is_in_all(choices: [List<Interval>], value: Fraction) -> Bool {
+  claim result == all_cover(choices, value)
+
+  choices.all(ranges => ranges.any(range => range.has(value)))
+}
+
+pub spec fn all_cover(choices: [List<Interval>], value: Fraction) -> Bool {
+  every ranges in choices { covers(ranges, value) }
 }

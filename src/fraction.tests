@@ -34,3 +34,13 @@ test "values are put in order, and equal ones stay as they were" {
   values = [Fraction(2, 4), Fraction(3), Fraction(-1), Fraction(1, 2)]
   expect ascending_order(values) == [2, 0, 3, 1]
 }
+
+test "lists of ranges have a value in common only if all of them hold it" {
+  low = Interval.dividing(1, 2, 1)
+  middle = Interval.dividing(2, 3, 1)
+  high = Interval.dividing(3, 4, 1)
+  expect have_value_in_common([[low, high], [middle], [high]])
+  expect not have_value_in_common([[low], [middle], [high]])
+  expect not have_value_in_common([[low], []])
+  expect have_value_in_common([])
+}

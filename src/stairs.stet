@@ -32,10 +32,20 @@ pub data Stair { ruler: Ruler, limits: Limits, levels: List<Level>, flights: Lis
 
 // The flights from `first` to `last`, as a stair of their own.
 pub fn Stair.section(self, first: Size, last: Size) -> Stair {
+  require first <= last < @flights.size
+  claim is_section(result, self, first, last)
+
   Stair {
     ruler: @ruler,
     limits: @limits,
     levels: copy @levels[first..last + 2],
     flights: copy @flights[first..last + 1],
   }
+}
+
+pub spec fn is_section(section: Stair, stair: Stair, first: Int, last: Int) -> Bool {
+  0 <= first <= last < stair.flights.size
+    and section.limits == stair.limits
+    and section.levels == stair.levels[first..last + 2]
+    and section.flights == stair.flights[first..last + 1]
 }

@@ -1,0 +1,65 @@
+// Lemmas for the proof that a failure names the flights that disagree.
+part of conflicts
+
+spec fn all_possible(sections: [Stair], rise: Fraction) -> Bool {
+  every section in sections { search.is_possible(section, rise) }
+}
+
+// Whether `flights[start..end]` are neighbours, with a gap below them.
+spec fn is_run(flights: [Int], start: Int, end: Int) -> Bool {
+  0 <= start <= end <= flights.size
+    and (start == 0 or start == end or flights[start - 1] + 1 < flights[start])
+    and every index in start..end { flights[index] == flights[start] + index - start }
+}
+
+proof fn one_more_run(
+  stair: Stair,
+  flights: [Int],
+  start: Int,
+  end: Int,
+  section: Stair,
+  rise: Fraction,
+) {
+  require are_flights(stair, flights), is_run(flights, start, end), start < end
+  require stairs.is_section(section, stair, flights[start], flights[end - 1])
+  claim can_build_at(stair, flights[..end], rise)
+    == (can_build_at(stair, flights[..start], rise) and search.is_possible(section, rise))
+
+  spec run = range_list(flights[start], flights[end - 1] + 1)
+  prove flights[start..end] == run
+  prove flights[..end] == flights[..start] + run
+  agreement.section_decides(stair, section, flights[start], flights[end - 1], rise)
+  agreement.apart_can_build(stair, flights[..start], run, flights[start] - 1, rise)
+}
+
+spec fn without(flights: [Int], spared: Int) -> [Int] { flights.filter(flight => flight != spared) }
+
+// Whether the others would agree without any one of the suspects from `lowest` up.
+spec fn are_needed(stair: Stair, suspects: [Int], lowest: Int) -> Bool {
+  every spared in suspects {
+    spared < lowest or can_build(stair, without(suspects, spared))
+  }
+}
+
+// A flight that was needed among the suspects is still needed among fewer.
+proof fn letting_off(stair: Stair, suspects: [Int], flight: Int) {
+  require are_flights(stair, suspects), are_needed(stair, suspects, flight + 1)
+
+  spec others = without(suspects, flight)
+  claim are_flights(stair, others) and are_needed(stair, others, flight)
+
+  prove every spared in others { can_build(stair, without(others, spared)) or spared < flight } by {
+    prove suspects.has(spared) and spared != flight
+    agreement.fewer_can_build(stair, without(suspects, spared), without(others, spared))
+  }
+}
+
+proof fn it_takes_two(stair: Stair, suspects: [Int]) {
+  require are_flights(stair, suspects), not can_build(stair, suspects)
+  require every flight in 0..stair.flights.size { can_build(stair, [flight]) }
+  claim suspects.size >= 2
+
+  spec flight = suspects.first() else 0
+  prove can_build(stair, [flight])
+  if suspects.size < 2 { agreement.fewer_can_build(stair, [flight], suspects) }
+}
