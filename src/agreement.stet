@@ -51,3 +51,10 @@ pub spec fn is_comfortable(limits: Limits, rise: Fraction, going: Int) -> Bool {
       true
     }
 }
+
+// The shortest going that suits a rise, over that rise's denominator.
+pub spec fn shortest_going(limits: Limits, rise: Fraction) -> Int {
+  least = limits.going.least * rise.denominator
+  stride = limits.stride else return least
+  max(least, stride.least * rise.denominator - 2 * rise.numerator)
+}

@@ -1,5 +1,5 @@
 // Finds out why a stair has no layout.
-part proofs/conflicts
+part conflict_terms, proofs/conflicts
 
 import ./agreement { can_build, can_build_at }
 import ./fraction { Fraction, Interval, Positive, covers }
@@ -27,10 +27,10 @@ pub fn diagnose(stair: Stair) -> Conflict {
   claim (result is :limits)
     == every rise: Fraction { not search.is_comfortable(stair.limits, rise) }
 
-  // The misfits are just the flights that fail on their own.
+  // The misfits are just the flights that fail on their own, each with a reason that's true.
   claim if result is :misfits(misfits) {
     misfits.size > 0
-      and (every misfit in misfits { 0 <= misfit.flight < stair.flights.size })
+      and (every misfit in misfits { is_true_reason(stair, misfit.flight, misfit.reason) })
       and every flight in 0..stair.flights.size {
         (any misfit in misfits { misfit.flight == flight }) == not can_build(stair, [flight])
       }
@@ -55,6 +55,7 @@ pub fn diagnose(stair: Stair) -> Conflict {
       0 <= misfit.flight < flight and not can_build(stair, [misfit.flight])
     }
 
+    invariant every misfit in misfits { is_true_reason(stair, misfit.flight, misfit.reason) }
     invariant every lower in 0..flight {
       can_build(stair, [lower]) or any misfit in misfits { misfit.flight == lower }
     }
@@ -79,13 +80,6 @@ pub fn diagnose(stair: Stair) -> Conflict {
 
   proof it_takes_two(stair, suspects)
   :disagreement(suspects)
-}
-
-// Whether these are flights of the stair, from the bottom up.
-pub spec fn are_flights(stair: Stair, flights: [Int]) -> Bool {
-  every later, flight in flights {
-    0 <= flight < stair.flights.size and every earlier in 0..later { flights[earlier] < flight }
-  }
 }
 
 // Whether one step height could serve these flights, if the rest weren't there. Neighbours also
@@ -167,29 +161,97 @@ fn possible_rises(stair: Stair) -> List<Interval> {
 
 // Applies the limits one after another, and blames the one that leaves no count of steps.
 fn reason_for(stair: Stair, flight: Size) -> Reason {
+  proved require flight < stair.flights.size
+    and not can_build(stair, [flight])
+    and any rise: Fraction { search.is_comfortable(stair.limits, rise) }
+  claim is_true_reason(stair, flight, result)
+
   foot = stair.levels[flight]
   head = stair.levels[flight + 1]
-  greatest_climb = head.highest() - foot.lowest()
-  if greatest_climb <= 0 { return :no_climb }
+  if head.highest() <= foot.lowest() { return :no_climb }
 
-  comfortable = search.comfortable_rises(stair.limits)
-  (fewest, most) = search.counts_to_try(stair, flight)
-  var counts = List<Positive>()
-  for count in fewest..=most {
-    if not comfortable.intersection(search.rises_between(foot, head, count)).is_empty() {
-      counts.push(count)
+  (fewest, most) = comfortable_counts(stair, flight)
+  if fewest > most { return :between_counts(most + 1) }
+
+  steps = max(fewest, stair.limits.steps.least)
+  if steps > min(most, stair.limits.steps.most) { return :count_not_allowed(fewest, most) }
+
+  // The fewest and highest steps take the least space.
+  length = least_length(stair, flight, steps)
+  proof too_long_is_true(stair, flight, steps, length)
+  :too_long(steps, length)
+}
+
+// The fewest and the most comfortable steps that climb a flight, however long that makes it.
+fn comfortable_counts(stair: Stair, flight: Size) -> (Positive, Size) {
+  proved require flight < stair.flights.size
+    and stair.levels[flight + 1].highest() > stair.levels[flight].lowest()
+    and any rise: Fraction { search.is_comfortable(stair.limits, rise) }
+  claim every count: Positive {
+    (result.0 <= count <= result.1) == can_climb(stair, flight, count)
+  }
+
+  claim every count: Positive {
+    if count < result.0 { falls_short(stair, flight, count) }
+  }
+
+  claim every count: Positive {
+    if count > result.1 { overshoots(stair, flight, count) }
+  }
+
+  foot = stair.levels[flight]
+  head = stair.levels[flight + 1]
+  Interval { low, high } = search.comfortable_rises(stair.limits)
+  fewest = max(((head.lowest() - foot.highest()) * high.denominator).ceil_div(high.numerator), 1)
+  most = (head.highest() - foot.lowest()) * low.denominator / low.numerator
+  prove every count: Positive {
+    (fewest <= count <= most) == can_climb(stair, flight, count)
+      and (if count < fewest { falls_short(stair, flight, count) })
+      and (if count > most { overshoots(stair, flight, count) })
+  } by {
+    ends_decide_the_count(stair, flight, Interval { low, high }, count)
+  }
+
+  (fewest, most)
+}
+
+// The space that this many steps need when they're as high as they can be, rounded up to a tick.
+fn least_length(stair: Stair, flight: Size, steps: Positive) -> Int {
+  proved require flight < stair.flights.size and can_climb(stair, flight, steps)
+  claim any rise: Fraction {
+    climbs(stair, flight, steps, rise) and fits(stair, steps, rise, result)
+  }
+
+  claim every count: Positive {
+    every rise: Fraction {
+      if count >= steps and climbs(stair, flight, count, rise) {
+        not fits(stair, count, rise, result - 1)
+      }
     }
   }
 
-  most_suitable = counts.last() else return :between_counts(
-    greatest_climb * comfortable.low.denominator / comfortable.low.numerator + 1
-  )
-  steps = counts.first_where(count => stair.limits.steps.has(count))
-    else return :count_not_allowed(counts[0], most_suitable)
-
-  // The fewest and highest steps take the least space.
-  rise = comfortable.intersection(search.rises_between(foot, head, steps)).high
-  (shortest_going, _) = layouts.comfortable_goings(stair.limits, rise)
+  between = search.rises_between(stair.levels[flight], stair.levels[flight + 1], steps)
+  rises = search.comfortable_rises(stair.limits).intersection(between)
+  highest = rises.high
+  prove rises.has(highest)
+  prove climbs(stair, flight, steps, highest)
+  (shortest_going, _) = layouts.comfortable_goings(stair.limits, highest)
   parts = i128(steps - 1) * shortest_going
-  :too_long(steps, Int((parts + rise.denominator - 1) / rise.denominator))
+  prove shortest_going == agreement.shortest_going(stair.limits, highest)
+  length = Int((parts + highest.denominator - 1) / highest.denominator)
+  prove fits(stair, steps, highest, length) and not fits(stair, steps, highest, length - 1)
+  prove every count: Positive {
+    every rise: Fraction {
+      if count >= steps and climbs(stair, flight, count, rise) {
+        not fits(stair, count, rise, length - 1)
+      }
+    }
+  } by {
+    prove rise.is_at_most(search.comfortable_rises(stair.limits).high)
+    prove rise.is_at_most(between.high)
+    prove rise.is_at_most(highest)
+    more_and_lower_steps_are_longer(stair, steps, highest, count, rise, length - 1)
+  }
+
+  length
 }

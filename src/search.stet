@@ -72,7 +72,7 @@ fn climb(stair: Stair, flight: Size, below: [Plan]) -> List<Plan> {
 }
 
 // The fewest and the most steps that could climb a flight, going by the limits on the rise alone.
-pub fn counts_to_try(stair: Stair, flight: Size) -> (Positive, Int) {
+fn counts_to_try(stair: Stair, flight: Size) -> (Positive, Int) {
   require flight < stair.flights.size
   claim counts_are_within(stair, flight, result.0, result.1)
 

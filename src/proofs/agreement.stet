@@ -57,12 +57,6 @@ spec fn position_of_max(values: [Int]) -> Int {
   if values[before] < values[last] { last } else { before }
 }
 
-pub spec fn shortest_going(limits: Limits, rise: Fraction) -> Int {
-  least = limits.going.least * rise.denominator
-  stride = limits.stride else return least
-  max(least, stride.least * rise.denominator - 2 * rise.numerator)
-}
-
 proof fn shortest_going_serves(limits: Limits, flight: Flight, count: Int, rise: Fraction) {
   require search.is_comfortable(limits, rise), search.has_room(limits, flight, count, rise)
   claim is_comfortable(limits, rise, shortest_going(limits, rise))

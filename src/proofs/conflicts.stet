@@ -63,3 +63,67 @@ proof fn it_takes_two(stair: Stair, suspects: [Int]) {
   prove can_build(stair, [flight])
   if suspects.size < 2 { agreement.fewer_can_build(stair, [flight], suspects) }
 }
+
+// Whether a count can climb a flight depends only on the lowest and the highest comfortable rise.
+proof fn ends_decide_the_count(stair: Stair, flight: Size, comfortable: Interval, count: Positive) {
+  require flight < stair.flights.size, comfortable.has(comfortable.low)
+  require every rise: Fraction {
+    comfortable.has(rise) == search.is_comfortable(stair.limits, rise)
+  }
+
+  spec low = comfortable.low
+  spec high = comfortable.high
+  spec is_short = count * high.numerator < least_climb(stair, flight) * high.denominator
+  spec is_over = count * low.numerator > greatest_climb(stair, flight) * low.denominator
+  claim if is_short { falls_short(stair, flight, count) }
+  claim if is_over { overshoots(stair, flight, count) }
+  claim can_climb(stair, flight, count) == (not is_short and not is_over)
+
+  spec exact = Fraction { numerator: least_climb(stair, flight), denominator: count }
+  if not is_short and not is_over {
+    if exact.is_at_most(low) {
+      prove climbs(stair, flight, count, low)
+    } else {
+      prove comfortable.has(exact)
+      prove climbs(stair, flight, count, exact)
+    }
+  }
+}
+
+proof fn more_and_lower_steps_are_longer(
+  stair: Stair,
+  steps: Positive,
+  highest: Fraction,
+  count: Int,
+  rise: Fraction,
+  length: Int,
+) {
+  require count >= steps, rise.is_at_most(highest), not fits(stair, steps, highest, length)
+  claim not fits(stair, count, rise, length)
+
+  spec going = agreement.shortest_going(stair.limits, rise)
+  spec shortest = agreement.shortest_going(stair.limits, highest)
+  prove shortest * rise.denominator <= going * highest.denominator
+  prove going > 0
+  prove (steps - 1) * going > length * rise.denominator
+}
+
+proof fn too_long_is_true(stair: Stair, flight: Size, steps: Positive, length: Int) {
+  require flight < stair.flights.size, not can_build(stair, [flight])
+  require stair.limits.steps.least <= steps <= stair.limits.steps.most
+  require any rise: Fraction {
+    climbs(stair, flight, steps, rise) and fits(stair, steps, rise, length)
+  }
+
+  claim length > stair.flights[flight].length
+
+  prove every rise: Fraction {
+    if climbs(stair, flight, steps, rise)
+        and fits(stair, steps, rise, length)
+        and length <= stair.flights[flight].length {
+      can_build_at(stair, [flight], rise)
+    }
+  } by {
+    agreement.one_flight_builds(stair, flight, steps, rise)
+  }
+}

@@ -195,3 +195,26 @@ proof fn splice(
 
   attempt_shows(stair, lower + upper, rise, both)
 }
+
+// A flight can be built on its own if some count of steps passes the search's tests for it.
+pub proof fn one_flight_builds(stair: Stair, flight: Int, count: Int, rise: Fraction) {
+  require 0 <= flight < stair.flights.size, search.is_comfortable(stair.limits, rise)
+  require search.joins(stair.levels[flight], stair.levels[flight + 1], count, rise)
+  require is_within(stair.limits.steps, count, 1)
+  require (count - 1) * shortest_going(stair.limits, rise)
+    <= stair.flights[flight].length * rise.denominator
+  claim can_build_at(stair, [flight], rise)
+
+  spec climb =
+    (stair.levels[flight + 1].lowest() - stair.levels[flight].lowest()) * rise.denominator
+  spec spare = count * rise.numerator - climb
+  spec levels = range_list(0, stair.levels.size)
+  spec attempt = Attempt {
+    steps_to: levels.map(level => if level > flight { count } else { 0 }),
+    packing: levels.map(level => if level > flight { max(spare, 0) } else { max(-spare, 0) }),
+    going: shortest_going(stair.limits, rise),
+  }
+
+  prove builds(stair, flight, rise, attempt)
+  attempt_shows(stair, [flight], rise, attempt)
+}
