@@ -48,14 +48,12 @@ pub fn diagnose(stair: Stair) -> Conflict {
   if search.comfortable_rises(stair.limits).is_empty() { return :limits }
 
   flights = List.filled_by(stair.flights.size, flight => flight)
-  prove flights == range_list(0, stair.flights.size)
   var misfits = List<Misfit>()
   for flight in 0..stair.flights.size {
     invariant every misfit in misfits {
       0 <= misfit.flight < flight and not can_build(stair, [misfit.flight])
     }
 
-    invariant every misfit in misfits { is_true_reason(stair, misfit.flight, misfit.reason) }
     invariant every lower in 0..flight {
       can_build(stair, [lower]) or any misfit in misfits { misfit.flight == lower }
     }
@@ -70,6 +68,7 @@ pub fn diagnose(stair: Stair) -> Conflict {
   // Let each flight off in turn, if the others still disagree without it.
   var suspects = flights
   for flight in reverse 0..stair.flights.size {
+    // The suspects still disagree, and each one that's been kept so far is needed for that.
     invariant are_flights(stair, suspects) and not can_build(stair, suspects)
     invariant are_needed(stair, suspects, flight)
 
@@ -89,10 +88,6 @@ fn agree(stair: Stair, flights: [Int]) -> Bool {
   claim result == can_build(stair, flights)
 
   var sections = List<Stair>(), start = 0
-  prove every rise: Fraction { can_build_at(stair, flights[..0], rise) } by {
-    agreement.no_flights_can_build(stair, rise)
-  }
-
   for index, flight in flights {
     invariant 0 <= start <= index and (index < flights.size or start == index)
     invariant is_run(flights, start, min(index + 1, flights.size))
@@ -113,7 +108,6 @@ fn agree(stair: Stair, flights: [Int]) -> Bool {
     start = index + 1
   }
 
-  prove flights[..start] == flights
   share_a_rise(sections)
 }
 
@@ -131,11 +125,6 @@ pub fn agree_apart(stair: Stair, flights: [Int]) -> Bool {
     }
   } by {
     agreement.section_decides(stair, sections[index], flight, flight, rise)
-    prove range_list(flight, flight + 1) == [flight]
-  }
-
-  prove every rise: Fraction {
-    all_possible(sections, rise) == every flight in flights { can_build_at(stair, [flight], rise) }
   }
 
   share_a_rise(sections)
@@ -146,10 +135,6 @@ fn share_a_rise(sections: [Stair]) -> Bool {
   claim result == any rise: Fraction { all_possible(sections, rise) }
 
   choices = sections.map(section => possible_rises(section))
-  prove every rise: Fraction {
-    all_possible(sections, rise) == fraction.all_cover(choices, rise)
-  }
-
   fraction.have_value_in_common(choices)
 }
 
@@ -233,13 +218,10 @@ fn least_length(stair: Stair, flight: Size, steps: Positive) -> Int {
   between = search.rises_between(stair.levels[flight], stair.levels[flight + 1], steps)
   rises = search.comfortable_rises(stair.limits).intersection(between)
   highest = rises.high
-  prove rises.has(highest)
   prove climbs(stair, flight, steps, highest)
   (shortest_going, _) = layouts.comfortable_goings(stair.limits, highest)
   parts = i128(steps - 1) * shortest_going
-  prove shortest_going == agreement.shortest_going(stair.limits, highest)
   length = Int((parts + highest.denominator - 1) / highest.denominator)
-  prove fits(stair, steps, highest, length) and not fits(stair, steps, highest, length - 1)
   prove every count: Positive {
     every rise: Fraction {
       if count >= steps and climbs(stair, flight, count, rise) {
@@ -247,9 +229,7 @@ fn least_length(stair: Stair, flight: Size, steps: Positive) -> Int {
       }
     }
   } by {
-    prove rise.is_at_most(search.comfortable_rises(stair.limits).high)
     prove rise.is_at_most(between.high)
-    prove rise.is_at_most(highest)
     more_and_lower_steps_are_longer(stair, steps, highest, count, rise, length - 1)
   }
 

@@ -30,20 +30,24 @@ pub spec fn is_nearest(rounded: Int, spacing: Positive, numerator: Int, denomina
 
 // Returns the positions of the values, from the least value to the greatest. A tie keeps its order.
 pub fn ascending_order(values: [Fraction]) -> List<Int> {
-  claim result.size == values.size
-  claim every position in result { 0 <= position < values.size }
-  claim every position in 0..values.size { result.has(position) }
-  claim every later in 0..result.size {
-    every earlier in 0..later {
-      values[result[earlier]].is_at_most(values[result[later]])
-        and (result[earlier] < result[later]
-          or not values[result[later]].is_at_most(values[result[earlier]]))
-    }
-  }
+  claim is_ascending_order(result, values)
 
   var positions = List.filled_by(values.size, position => position)
   positions.sort_with((a, b) => not values[b].is_at_most(values[a]))
   positions
+}
+
+pub spec fn is_ascending_order(order: [Int], values: [Fraction]) -> Bool {
+  order.size == values.size
+    and (every position in order { 0 <= position < values.size })
+    and (every position in 0..values.size { order.has(position) })
+    and every later in 0..order.size {
+      every earlier in 0..later {
+        values[order[earlier]].is_at_most(values[order[later]])
+          and (order[earlier] < order[later]
+            or not values[order[later]].is_at_most(values[order[earlier]]))
+      }
+    }
 }
 
 // Both ends belong to the range. It's empty if `low` is above `high`.

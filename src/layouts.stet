@@ -63,42 +63,7 @@ pub fn solve(stair: Stair) -> List<Layout> {
   // A tie is left as the search found it.
   order = fraction.ascending_order(distances)
   layouts = order.map(index => lay_out(stair, plans[index], rises[index]))
-
-  prove layouts.size == order.size
-  prove every at, layout in layouts {
-    layout.plan == plans[order[at]] and is_distance(stair.limits, layout, distances[order[at]])
-  }
-
-  prove every index, plan in plans {
-    any layout in layouts { layout.plan == plan }
-  } by {
-    prove order.has(index)
-  }
-
-  prove every later in 0..layouts.size {
-    every earlier in 0..later {
-      layouts[earlier].plan.steps_to != layouts[later].plan.steps_to
-        and rules.comes_before(stair.limits, layouts[earlier], layouts[later])
-    }
-  } by {
-    prove order[earlier] != order[later]
-    prove if order[earlier] < order[later] {
-      rules.has_fewer_lower_down(plans[order[earlier]].steps_to, plans[order[later]].steps_to)
-    }
-
-    prove if order[earlier] > order[later] {
-      rules.has_fewer_lower_down(plans[order[later]].steps_to, plans[order[earlier]].steps_to)
-    }
-
-    distances_give_the_order(
-      stair.limits,
-      layouts[earlier],
-      layouts[later],
-      distances[order[earlier]],
-      distances[order[later]],
-    )
-  }
-
+  proof order_is_kept(stair.limits, plans, distances, order, layouts)
   layouts
 }
 

@@ -26,6 +26,7 @@ pub fn plans(stair: Stair) -> List<Plan> {
 
   var found: List<Plan> = [Plan { steps_to: [0], rises }]
   for flight in 0..stair.flights.size {
+    // These are the plans for the flights below this one.
     invariant are_all_plans(stair, flight + 1, found) and are_in_order(found)
 
     found = climb(stair, flight, found)

@@ -20,14 +20,6 @@ pub proof fn search_decides(stair: Stair, rise: Fraction) {
   } by {
     built_steps_suit(stair, rise, attempt)
   }
-
-  prove every attempt: Attempt {
-    if every flight in flights { builds(stair, flight, rise, attempt) } {
-      builds_all(stair, rise, attempt)
-    }
-  } by {
-    prove every flight in 0..stair.flights.size { flights[flight] == flight }
-  }
 }
 
 spec fn builds_all(stair: Stair, rise: Fraction, attempt: Attempt) -> Bool {
@@ -92,8 +84,6 @@ proof fn suitable_steps_build(stair: Stair, steps_to: [Int], rise: Fraction) {
       rise,
     )
   }
-
-  attempt_shows(stair, range_list(0, stair.flights.size), rise, attempt)
 }
 
 proof fn starts_are_near(stair: Stair, steps_to: [Int], rise: Fraction, level: Int, other: Int) {
@@ -132,7 +122,6 @@ proof fn built_flights_add_up(
 
   decreases upper
 
-  prove builds(stair, upper - 1, rise, attempt)
   if lower + 1 < upper { built_flights_add_up(stair, rise, attempt, lower, upper - 1) }
 }
 
@@ -152,14 +141,6 @@ proof fn built_flights_join(
 
   prove builds(stair, lower, rise, attempt) and builds(stair, upper - 1, rise, attempt)
   built_flights_add_up(stair, rise, attempt, lower, upper)
-  prove search.joins(stair.levels[lower], stair.levels[upper], count, rise)
-  search.rise_limits_bound_the_climb(
-    stair.limits,
-    stair.levels[lower],
-    stair.levels[upper],
-    count,
-    rise,
-  )
 }
 
 proof fn fitting_going_has_room(
@@ -177,8 +158,6 @@ proof fn fitting_going_has_room(
 proof fn built_steps_suit(stair: Stair, rise: Fraction, attempt: Attempt) {
   require builds_all(stair, rise, attempt)
   claim search.is_possible(stair, rise)
-
-  prove builds(stair, 0, rise, attempt)
 
   spec steps_to = attempt.steps_to.map(steps => steps - attempt.steps_to[0])
   prove every upper in 1..steps_to.size {
@@ -205,7 +184,6 @@ proof fn built_steps_suit(stair: Stair, rise: Fraction, attempt: Attempt) {
         <= steps_to[upper] - steps_to[upper - 1]
         <= stair.limits.steps.most
   } by {
-    prove builds(stair, upper - 1, rise, attempt)
     fitting_going_has_room(
       stair.limits,
       stair.flights[upper - 1],
@@ -218,6 +196,4 @@ proof fn built_steps_suit(stair: Stair, rise: Fraction, attempt: Attempt) {
   prove every level, steps in steps_to { 0 <= steps <= Int.max_value() } by {
     if level > 0 { built_flights_join(stair, rise, attempt, 0, level) }
   }
-
-  prove search.suits(stair, steps_to, rise)
 }

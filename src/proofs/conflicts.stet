@@ -26,8 +26,6 @@ proof fn one_more_run(
     == (can_build_at(stair, flights[..start], rise) and search.is_possible(section, rise))
 
   spec run = range_list(flights[start], flights[end - 1] + 1)
-  prove flights[start..end] == run
-  prove flights[..end] == flights[..start] + run
   agreement.section_decides(stair, section, flights[start], flights[end - 1], rise)
   agreement.apart_can_build(stair, flights[..start], run, flights[start] - 1, rise)
 }
@@ -49,7 +47,6 @@ proof fn letting_off(stair: Stair, suspects: [Int], flight: Int) {
   claim are_flights(stair, others) and are_needed(stair, others, flight)
 
   prove every spared in others { can_build(stair, without(others, spared)) or spared < flight } by {
-    prove suspects.has(spared) and spared != flight
     agreement.fewer_can_build(stair, without(suspects, spared), without(others, spared))
   }
 }
@@ -104,8 +101,6 @@ proof fn more_and_lower_steps_are_longer(
   spec going = agreement.shortest_going(stair.limits, rise)
   spec shortest = agreement.shortest_going(stair.limits, highest)
   prove shortest * rise.denominator <= going * highest.denominator
-  prove going > 0
-  prove (steps - 1) * going > length * rise.denominator
 }
 
 proof fn too_long_is_true(stair: Stair, flight: Size, steps: Positive, length: Int) {

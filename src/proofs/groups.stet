@@ -1,35 +1,10 @@
 // Lemmas about groups of flights, which let the diagnosis search each run of neighbours on its own.
 part of agreement
 
-pub proof fn fewer_can_build_at(stair: Stair, flights: [Int], fewer: [Int], rise: Fraction) {
-  require every flight in fewer { flights.has(flight) }
-  claim if can_build_at(stair, flights, rise) { can_build_at(stair, fewer, rise) }
-
-  prove every attempt: Attempt {
-    if every flight in flights { builds(stair, flight, rise, attempt) } {
-      can_build_at(stair, fewer, rise)
-    }
-  } by {
-    attempt_shows(stair, fewer, rise, attempt)
-  }
-}
-
 // Leaving flights out never makes the others disagree.
 pub proof fn fewer_can_build(stair: Stair, flights: [Int], fewer: [Int]) {
   require every flight in fewer { flights.has(flight) }
   claim if can_build(stair, flights) { can_build(stair, fewer) }
-
-  prove every rise: Fraction {
-    if can_build_at(stair, flights, rise) { can_build_at(stair, fewer, rise) }
-  } by {
-    fewer_can_build_at(stair, flights, fewer, rise)
-  }
-}
-
-pub proof fn no_flights_can_build(stair: Stair, rise: Fraction) {
-  claim can_build_at(stair, [], rise)
-
-  attempt_shows(stair, [], rise, Attempt { steps_to: [], packing: [], going: 0 })
 }
 
 // Searching a section is the same as asking about its flights where they stand.
@@ -45,7 +20,6 @@ pub proof fn section_decides(stair: Stair, section: Stair, first: Int, last: Int
       can_build_at(stair, run, rise)
     }
   } by {
-    prove every flight in 0..section.flights.size { own[flight] == flight }
     widen(stair, section, first, last, rise, attempt)
   }
 
@@ -70,8 +44,6 @@ proof fn widen(
   require is_section(section, stair, first, last), builds_all(section, rise, attempt)
   claim can_build_at(stair, range_list(first, last + 1), rise)
 
-  prove builds(section, 0, rise, attempt)
-
   spec below = range_list(0, first)
   spec above = range_list(last + 2, stair.levels.size)
   spec wider = Attempt {
@@ -80,11 +52,7 @@ proof fn widen(
     going: attempt.going,
   }
 
-  prove every flight in first..last + 1 { builds(stair, flight, rise, wider) } by {
-    same_flight_builds(section, flight - first, attempt, stair, flight, wider, rise)
-  }
-
-  attempt_shows(stair, range_list(first, last + 1), rise, wider)
+  prove every flight in first..last + 1 { builds(stair, flight, rise, wider) }
 }
 
 proof fn narrow(
@@ -99,19 +67,13 @@ proof fn narrow(
   require every flight in first..last + 1 { builds(stair, flight, rise, attempt) }
   claim can_build_at(section, range_list(0, section.flights.size), rise)
 
-  prove builds(stair, first, rise, attempt)
-
   spec narrower = Attempt {
     steps_to: attempt.steps_to[first..last + 2],
     packing: attempt.packing[first..last + 2],
     going: attempt.going,
   }
 
-  prove every flight in 0..section.flights.size { builds(section, flight, rise, narrower) } by {
-    same_flight_builds(stair, first + flight, attempt, section, flight, narrower, rise)
-  }
-
-  attempt_shows(section, range_list(0, section.flights.size), rise, narrower)
+  prove every flight in 0..section.flights.size { builds(section, flight, rise, narrower) }
 }
 
 // `builds` looks at nothing but one flight and its ends, and a shorter going fits too.
@@ -143,8 +105,6 @@ pub proof fn apart_can_build(stair: Stair, lower: [Int], upper: [Int], gap: Int,
   claim can_build_at(stair, lower + upper, rise)
     == (can_build_at(stair, lower, rise) and can_build_at(stair, upper, rise))
 
-  fewer_can_build_at(stair, lower + upper, lower, rise)
-  fewer_can_build_at(stair, lower + upper, upper, rise)
   if lower.size > 0 and upper.size > 0 {
     prove every below: Attempt {
       every above: Attempt {
@@ -156,8 +116,6 @@ pub proof fn apart_can_build(stair: Stair, lower: [Int], upper: [Int], gap: Int,
     } by {
       splice(stair, lower, upper, gap, rise, below, above)
     }
-  } else {
-    prove lower + upper == lower or lower + upper == upper
   }
 }
 
@@ -176,24 +134,17 @@ proof fn splice(
     every flight in upper { flight > gap and builds(stair, flight, rise, above) }
   claim can_build_at(stair, lower + upper, rise)
 
-  prove builds(stair, lower[0], rise, below) and builds(stair, upper[0], rise, above)
-
   spec both = Attempt {
     steps_to: below.steps_to[..gap + 1] + above.steps_to[gap + 1..],
     packing: below.packing[..gap + 1] + above.packing[gap + 1..],
     going: min(below.going, above.going),
   }
 
-  prove is_comfortable(stair.limits, rise, both.going)
-  prove every flight in lower { builds(stair, flight, rise, both) } by {
-    same_flight_builds(stair, flight, below, stair, flight, both, rise)
-  }
+  prove every flight in lower { builds(stair, flight, rise, both) }
 
   prove every flight in upper { builds(stair, flight, rise, both) } by {
     same_flight_builds(stair, flight, above, stair, flight, both, rise)
   }
-
-  attempt_shows(stair, lower + upper, rise, both)
 }
 
 // A flight can be built on its own if some count of steps passes the search's tests for it.

@@ -72,14 +72,42 @@ spec fn is_distance(limits: Limits, layout: Layout, distance: Fraction) -> Bool 
     and distance.denominator == 2 * layout.scale
 }
 
-proof fn distances_give_the_order(
+// Laying the plans out in the order of their distances loses none, repeats none and puts the best
+// first.
+proof fn order_is_kept(
   limits: Limits,
-  a: Layout,
-  b: Layout,
-  of_a: Fraction,
-  of_b: Fraction,
+  plans: [Plan],
+  distances: [Fraction],
+  order: [Int],
+  layouts: [Layout],
 ) {
-  require is_distance(limits, a, of_a), is_distance(limits, b, of_b), of_a.is_at_most(of_b)
-  require not of_b.is_at_most(of_a) or rules.has_fewer_lower_down(a.plan.steps_to, b.plan.steps_to)
-  claim rules.comes_before(limits, a, b)
+  require search.are_in_order(plans), fraction.is_ascending_order(order, distances)
+  require distances.size == plans.size, layouts.size == plans.size
+  require every at, layout in layouts {
+    layout.plan == plans[order[at]] and is_distance(limits, layout, distances[order[at]])
+  }
+
+  claim every plan in plans {
+    any layout in layouts { layout.plan == plan }
+  }
+
+  claim layouts.all_distinct(layout => layout.plan.steps_to)
+  claim rules.are_best_first(limits, layouts)
+
+  prove every index, plan in plans {
+    any layout in layouts { layout.plan == plan }
+  } by {
+    prove order.has(index)
+  }
+
+  prove every later in 0..layouts.size {
+    every earlier in 0..later {
+      layouts[earlier].plan.steps_to != layouts[later].plan.steps_to
+        and rules.comes_before(limits, layouts[earlier], layouts[later])
+    }
+  } by {
+    spec first = min(order[earlier], order[later])
+    spec second = max(order[earlier], order[later])
+    prove rules.has_fewer_lower_down(plans[first].steps_to, plans[second].steps_to)
+  }
 }

@@ -18,7 +18,7 @@ proof fn one_more_level(stair: Stair, steps_to: [Int], total: Int, rise: Fractio
     == (suits(stair, steps_to, rise) and suits_next(stair, steps_to, total, rise))
 }
 
-pub proof fn rise_limits_bound_the_climb(
+proof fn rise_limits_bound_the_climb(
   limits: Limits,
   foot: Level,
   head: Level,
