@@ -31,6 +31,12 @@ diff "$examples/tower.out" err
 expect_exit 2 "$PROGRAM" missing
 expect_text err 'no such file or folder'
 
+# Tables that couldn't be written aren't reported as a success.
+if [ -w /dev/full ]; then
+  expect_exit 3 sh -c '"$PROGRAM" > /dev/full' < "$examples/house.stair"
+  expect_text err 'the output is incomplete'
+fi
+
 # The stair in the help is one that works.
 expect_exit 0 "$PROGRAM" --help
 sed -n '/^units/,/^level Upstairs/p' out > from-help
