@@ -9,7 +9,7 @@
 ## Rules that must always hold
 1. Every step of my stair is the same height, and the steps and finishes add up exactly to each finished floor height.
 2. I'm never offered a layout that is outside my comfort limits, is too long for a flight's space, or needs a level cut down or packed more than I allowed.
-3. If there's a way to build my stair, it's found.
+3. If there's a way to build my stair, it's found, and it's listed once.
 4. Every mark is the graduation nearest to its true position, however far up the stair it is.
 5. When nothing works, I'm told which flights disagree, and no flight is named that isn't part of the trouble.
 6. My measurements are used exactly as I typed them, or refused.

@@ -96,14 +96,26 @@ They have no rise in common.
 It exits with 0 if there's a layout, 1 if there's none, 2 for a mistake in the input or the options, and 3 if it couldn't finish. Pitch and headroom aren't checked, and it knows no building code.
 
 ## What's proved, and what's tested
-These are proved of the solver's answer, for every stair. src/rules.stet says what a workable layout is.
+The proofs start from the stair once it's been read, and stop at the numbers that are handed to the printing. They hold for every stair, whenever the program finishes.
+
+These are proved of the layouts. src/rules.stet says what a workable layout is.
 - In every layout, the equal steps, the packing and the finishes add up exactly to each finished floor height.
 - Every layout is within your limits, fits each flight's length, and neither cuts a level down nor packs it more than you allowed.
-- No workable counts of steps are missed, and each range of rise holds just the step heights that work.
+- No workable counts of steps are missed, none are offered twice, and each range of rise holds just the step heights that work.
+- The layouts are in order of how near their rise is to the middle of its limits. In a tie, fewer steps lower down come first.
 - Every step has a mark, which is the graduation nearest to its true position.
 
+These are proved of a failure. src/agreement.stet says what it means for flights to agree, and src/conflict_terms.stet what each reason means.
+- A reason is only looked for if the stair can't be built, and your limits alone are blamed just when no rise and going meet them.
+- Otherwise, if any flights fail on their own, just those are named, each with a true reason. The counts of steps that it's said to need are exactly those that climb it comfortably. The length that it's said to need is the least that would do, before that's rounded up to a graduation.
+- Otherwise two or more flights are named. They can't be built with one step height, and could be if any one of them were left out.
+- The test behind "no rise in common" is true just when the named flights couldn't share a rise even with landings of their own.
+
 These are only tested:
-- Reading the file, and printing the solver's numbers in the tables.
-- The order of the layouts, and which workable rise, going and packing each one gets.
-- The reason for a failure: that the named flights can't share a step height, and could if any one of them were left out. This is compared with a slow solver on over a thousand small stairs.
-- That the largest numbers don't overflow. That's also checked as the program runs, so an overflow would stop it, and not give a wrong answer.
+- **Reading the file.** Drawn stairs, typed in many ways, are read back exactly. After a slip of the keys, a file is either refused or matches a second, simple reader. Numbers are also compared with that reader, on every text of up to six characters made from `018./-` and a space.
+- **The printed tables.** The command is run on hundreds of drawn stairs, of up to 8 flights of up to 18 steps, and its tables are read back. They have to add up, keep to the limits, and match the layout that was asked for, as a separate slow solver finds it.
+- **The printed failures.** Every name, count, range and verdict is read back in the same way, from drawn stairs of that size.
+- **The choices among what's workable:** which rise, going and packing a layout gets, and which group is named if several disagree. These are compared with the slow solver.
+- The exit codes, and stopping when there are too many layouts to hold.
+
+Overflow is checked as the program runs, so it would stop the program, and not give a wrong answer. That it doesn't happen is only tested, on a few stairs with the largest numbers. Nothing limits the time taken, and flights of many thousands of steps can take minutes.
