@@ -56,6 +56,12 @@ test "a file from Windows, or with tabs, reads the same" {
   expect parse("\u{feff}" + shortest.replace("\n", "\r\n").replace(" ", "\t")) == parse(shortest)
 }
 
+test "a limit isn't lost in a comment that an unusual line break seems to end" {
+  line_break = each("\r", "\u{2028}")
+  expect mistake_in("{shortest}\n# No long flights.{line_break}steps 1 to 10")
+    == "line 6: this has an unusual line break in it: replace that with an ordinary one"
+}
+
 test "a name can't send codes to the terminal" {
   expect parse(shortest.replace("Only", "A\u{1b}[2J")).flights[0].name == "A\u{fffd}[2J"
 }
