@@ -158,6 +158,20 @@ test "a stair is read back exactly, however it's typed" (seed: u64) {
   expect parse(typist.file(stair, edit rng)) == stair
 }
 
+test "whatever ends its lines, a file is read as it looks or refused" (seed: u64) {
+  var rng = random.new(seed)
+  stair = any_stair(edit rng)
+  typed = typist.file(stair, edit rng)
+
+  // Unicode makes each of these the end of a line.
+  for ending in ["\r", "\u{b}", "\u{c}", "\u{85}", "\u{2028}", "\u{2029}"] {
+    share = [0.1, 0.5, 1.0][rng.below(3)]
+    text = typed.lines().map(line => line + if rng.chance(share) { ending } else { "\n" }).join("")
+    read = parse(text) catch _ { continue }
+    expect read == stair
+  }
+}
+
 fn as_ticks(text: Str) -> Text {
   "{numerals.read(text.trim())?.ticks() else return text} ticks"
 }
