@@ -23,6 +23,7 @@
 - A failure names every flight that fails on its own. If there's none, it names one group that disagrees, favouring the lower flights. There may be another group, which shows once that one is mended.
 - The length that a flight is said to need is rounded up to a graduation.
 - A number has to be a whole count of 1/8000 of the unit, which covers thousandths and sixty-fourths, and no further from 0 than 1,000,000. A fraction has to be less than 1, so that 71/4 isn't taken when 7 1/4 was meant.
+- A line ends with LF or CR LF. One with any other line break inside it, such as a lone CR, is refused.
 - The lowest rise is at least 1 mm or 1 in. Each level's bare height is above the one before it, and no two flights share a name.
 - Inches are printed as fractions when the graduation and the length are both whole sixty-fourths, and otherwise as decimals.
 - The search stops with exit code 3 if it needs more than 2 GiB. That takes millions of layouts, as from a dozen landings that can each be packed by three steps.

@@ -112,7 +112,7 @@ These are proved of a failure. src/agreement.stet says what it means for flights
 - The test behind "no rise in common" is true just when the named flights couldn't share a rise even with landings of their own.
 
 These are only tested:
-- **Reading the file.** Drawn stairs, typed in many ways, are read back exactly. After a slip of the keys, a file is either refused or matches a second, simple reader. Numbers are also compared with that reader, on every text of up to six characters made from `018./-` and a space.
+- **Reading the file.** Drawn stairs, typed in many ways, are read back exactly. After a slip of the keys, a file is either refused or matches a second, simple reader. With unusual line endings, it's either refused or read as it looks. Numbers are also compared with that reader, on every text of up to six characters made from `018./-` and a space.
 - **The printed tables.** The command is run on hundreds of drawn stairs, of up to 8 flights of up to 18 steps, and its tables are read back. They have to add up, keep to the limits, and match the layout that was asked for, as a separate slow solver finds it.
 - **The printed failures.** Every name, count, range and verdict is read back in the same way, from drawn stairs of that size.
 - **The choices among what's workable:** which rise, going and packing a layout gets, and which group is named if several disagree. These are compared with the slow solver.

@@ -15,13 +15,23 @@ pub fn Mistake.describe(self) -> Text {
 pub fn parse(text: Str) -> Stair {
   var draft = Draft {}
   for index, line in text.lines() {
-    (content, _) = line.cut('#')
-    draft.add_line(content.trim()) catch mistake {
+    draft.add_line(without_comment(line)) catch mistake {
       fail Mistake { message: mistake.message, line_number: index + 1 }
     }
   }
 
   draft.to_stair()
+}
+
+// Some editors end a line at these and some don't, so there's no telling where a comment stops.
+const unusual_breaks: [Str] = ["\r", "\u{b}", "\u{c}", "\u{85}", "\u{2028}", "\u{2029}"]
+
+fn without_comment(line: Str) -> Str {
+  if unusual_breaks.any(line_break => line.trim().contains(line_break)) {
+    fail Mistake("this has an unusual line break in it: replace that with an ordinary one")
+  }
+
+  line.cut('#').0.trim()
 }
 
 // What the lines so far have said.
