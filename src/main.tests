@@ -70,3 +70,29 @@ test "a stair with more layouts than memory holds is stopped with advice" {
   stair = samples.roomy_stair(levels.map(level => level[..]))
   expect answer_within(1 << 22, stair, 1, 10) fails :unfinished(_)
 }
+
+// Twenty flights whose landings can each be packed by three steps, below these levels.
+fn above_loose_flights(levels: [Str]) -> Stair {
+  loose = List.filled_by(20, level => "height {(level - 20) * 1700}, pack 500")
+  samples.roomy_stair(loose.map(level => level[..]) + levels)
+}
+
+test "a flight that can't be built is named, however many ways there are to reach it" {
+  stair = above_loose_flights(["height 0", "height 100"])
+  expect answer_within(1 << 22, stair, 1, 10) fails :no_layout("""
+    no layout works.
+
+    Flight 'F20' has no whole count of steps with a rise of 150 to 190.
+      1 step: only 100
+    """)
+}
+
+test "a search that's stopped doesn't say that there are layouts" {
+  sim.allow_panics(1)
+
+  // The top two flights disagree, so there are none.
+  stair = above_loose_flights(["height 0", "height 320", "height 680"])
+  expect answer_within(1 << 22, stair, 1, 10) fails :unfinished(
+    "there are too many counts of steps to try: allow less packing, or narrow the rise"
+  )
+}
