@@ -1,7 +1,11 @@
 // These tests run the real main on a simulated machine.
+import random
 import sim
 import server/scenarios { CommandResult, run_command, write_file }
+import ./drawn
+import ./full_model
 import ./samples
+import ./stairs { Flight, Level }
 
 const house: Str = embed "../examples/house.stair"
 const house_output: Str = embed "../examples/house.out"
@@ -71,27 +75,51 @@ test "a stair with more layouts than memory holds is stopped with advice" {
   expect answer_within(1 << 22, stair, 1, 10) fails :unfinished(_)
 }
 
-// Twenty flights whose landings can each be packed by three steps, below these levels.
-fn above_loose_flights(levels: [Str]) -> Stair {
-  loose = List.filled_by(20, level => "height {(level - 20) * 1700}, pack 500")
-  samples.roomy_stair(loose.map(level => level[..]) + levels)
+// Adds twenty flights at the bottom, whose landings can each be packed by three steps.
+fn with_loose_flights(stair: Stair) -> Stair {
+  rise = stair.limits.rise.most
+  levels = List.filled_by(20, index => Level {
+    name: "Loose {index}",
+    height: stair.levels[0].height - (20 - index) * 10 * rise,
+    max_packing: 3 * rise,
+    finish: 0,
+  })
+
+  flights = levels.map(level => Flight { name: level.name, length: 100 * rise, finish: 0 })
+  Stair { ..stair, levels: levels + stair.levels, flights: flights + stair.flights }
 }
 
 test "a flight that can't be built is named, however many ways there are to reach it" {
-  stair = above_loose_flights(["height 0", "height 100"])
+  stair = with_loose_flights(samples.roomy_stair(["height 0", "height 100"]))
   expect answer_within(1 << 22, stair, 1, 10) fails :no_layout("""
     no layout works.
 
-    Flight 'F20' has no whole count of steps with a rise of 150 to 190.
+    Flight 'F0' has no whole count of steps with a rise of 150 to 190.
       1 step: only 100
     """)
+}
+
+test "flights that fail on their own are named in little memory, whatever is below" (seed: u64) {
+  var rng = random.new(seed)
+  stair = with_loose_flights(drawn.stair(0.3, edit rng))
+  alone = List.filled_by(stair.flights.size, flight => stair.section(flight, flight))
+  failing = alone.filter(single => not full_model.can_build(single, [0]))
+  if failing.is_empty() or full_model.comfortable(alone[0]) is none { return }
+
+  _ = answer_within(1 << 20, stair, 1, 10) catch :no_layout(message) {
+    named = message.split_text("Flight '")[1..].map(reason => "{reason.cut('\'').0}")
+    expect named == failing.map(single => single.flights[0].name)
+    return
+  }
+
+  panic("a layout was offered")
 }
 
 test "a search that's stopped doesn't say that there are layouts" {
   sim.allow_panics(1)
 
   // The top two flights disagree, so there are none.
-  stair = above_loose_flights(["height 0", "height 320", "height 680"])
+  stair = with_loose_flights(samples.roomy_stair(["height 0", "height 320", "height 680"]))
   expect answer_within(1 << 22, stair, 1, 10) fails :unfinished(
     "there are too many counts of steps to try: allow less packing, or narrow the rise"
   )
