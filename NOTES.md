@@ -5,6 +5,7 @@
 - **Does "feel the same" cover the going?** Taken as yes: a layout has one going for all its flights. That rules out no step height, but one short flight shortens every tread.
 - **What does a flight's length measure?** The level distance from its first riser to its last. The landing is the last step, so a flight of 8 steps has 7 goings.
 - **Do the limits apply to the rounded marks?** They apply to the true positions. The gap between two marks can differ from the true step height by less than one graduation, so it can pass a limit that isn't a whole number of graduations.
+- **Does a stair with very loose landings need an answer?** Taken as no. If a dozen landings can each be packed by three steps, or thirty by a little over one, the search stops with exit code 3. It then lists no layout, and doesn't name flights that disagree with each other, so rules 3 and 5 give way. The alternative is a search that doesn't hold every count of steps, and gives no total of layouts.
 
 ## Rules that must always hold
 1. Every step of my stair is the same height, and the steps and finishes add up exactly to each finished floor height.
@@ -26,4 +27,4 @@
 - A line ends with LF or CR LF. One with any other line break inside it, such as a lone CR, is refused.
 - The lowest rise is at least 1 mm or 1 in. Each level's bare height is above the one before it, and no two flights share a name.
 - Inches are printed as fractions when the graduation and the length are both whole sixty-fourths, and otherwise as decimals.
-- The search stops with exit code 3 if it needs more than 2 GiB. That takes millions of layouts, as from a dozen landings that can each be packed by three steps.
+- The search stops with exit code 3 if it needs more than 2 GiB. That takes millions of ways to count the steps, as from a dozen landings that can each be packed by three steps. A flight that fails on its own is still named.

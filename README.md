@@ -116,6 +116,6 @@ These are only tested:
 - **The printed tables.** The command is run on hundreds of drawn stairs, of up to 8 flights of up to 18 steps, and its tables are read back. They have to add up, keep to the limits, and match the layout that was asked for, as a separate slow solver finds it.
 - **The printed failures.** Every name, count, range and verdict is read back in the same way, from drawn stairs of that size.
 - **The choices among what's workable:** which rise, going and packing a layout gets, and which group is named if several disagree. These are compared with the slow solver.
-- The exit codes, and stopping when there are too many layouts to hold.
+- The exit codes, and stopping when there are too many counts of steps to try. A flight that fails on its own is named even then.
 
 Overflow is checked as the program runs, so it would stop the program, and not give a wrong answer. That it doesn't happen is only tested, on a few stairs with the largest numbers. Nothing limits the time taken, and flights of many thousands of steps can take minutes.

@@ -81,6 +81,13 @@ pub fn diagnose(stair: Stair) -> Conflict {
   :disagreement(suspects)
 }
 
+pub fn any_fails_alone(stair: Stair) -> Bool {
+  claim result == any flight in 0..stair.flights.size { not can_build(stair, [flight]) }
+  claim if result { not can_build(stair, range_list(0, stair.flights.size)) }
+
+  any flight in 0..stair.flights.size { not agree(stair, [flight]) }
+}
+
 // Whether one step height could serve these flights, if the rest weren't there. Neighbours also
 // have to agree on the packing of the landing between them.
 fn agree(stair: Stair, flights: [Int]) -> Bool {

@@ -52,7 +52,8 @@ fn read_stair(file: cli.File?) -> Stair {
 }
 
 fn answer(stair: Stair, number: Positive, max_rows: Size) -> Text {
-  workable = layouts.solve(stair)
+  // The search could use up its memory before it reached a flight that can never be built.
+  workable = if conflicts.any_fails_alone(stair) { [] } else { layouts.solve(stair) }
   if workable.is_empty() {
     fail Failure.no_layout(explanation.explain(stair, conflicts.diagnose(stair)))
   }
@@ -62,8 +63,8 @@ fn answer(stair: Stair, number: Positive, max_rows: Size) -> Text {
   "{report.summary(stair, workable, max_rows)}\n{report.details(stair, chosen, number)}"
 }
 
-// Each landing that may be packed by more than a step multiplies the layouts, so a short file could
-// otherwise take all of the machine's memory.
+// Each landing that may be packed by more than a step multiplies the counts to try, so a short file
+// could otherwise take all of the machine's memory.
 fn answer_within(memory: Size, stair: Stair, number: Positive, max_rows: Size) -> Text {
   limits = tasks.Limits { memory }
   tasks.isolated(
@@ -72,7 +73,7 @@ fn answer_within(memory: Size, stair: Stair, number: Positive, max_rows: Size) -
   ) catch tasks.StopReport(stop) {
     if stop.reason is not :memory { panic("the search was stopped: {stop}") }
     fail Failure.unfinished(
-      "there are too many layouts to hold: allow less packing, or narrow the rise"
+      "there are too many counts of steps to try: allow less packing, or narrow the rise"
     )
   }
 }
