@@ -124,3 +124,29 @@ test "a search that's stopped doesn't say that there are layouts" {
     "there are too many counts of steps to try: allow less packing, or narrow the rise"
   )
 }
+
+// The start of the answer. A test counts loop passes in place of time, so the limit is steady.
+fn quick_answer(stair: Stair) -> Text {
+  output = tasks.isolated(
+    limits: tasks.Limits { cpu: :total(200ms) },
+    () => answer(stair, 1, 1) catch :no_layout(message) { message },
+  ) catch tasks.StopReport(stop) {
+    panic("{stop}")
+  }
+
+  output.lines()[0]
+}
+
+fn two_long_flights(top: Str) -> Stair {
+  entries = ["height 0", "length 1000000", "height 10000", "length 1000000", "height {top}"]
+  samples.stair("rise 1 to 1000; going 1 to 300", entries)
+}
+
+test "two flights of up to 10,000 steps are solved quickly" {
+  expect quick_answer(two_long_flights("20000")).starts_with("9,991 workable layouts")
+}
+
+test "two flights of up to 10,000 steps are quickly found to disagree" {
+  expect quick_answer(two_long_flights("20000.001"))
+    == "no layout works: flights 'F0' and 'F1' disagree."
+}
