@@ -150,3 +150,30 @@ test "two flights of up to 10,000 steps are quickly found to disagree" {
   expect quick_answer(two_long_flights("20000.001"))
     == "no layout works: flights 'F0' and 'F1' disagree."
 }
+
+// Each of these has thousands of counts for a flight, but not many more for the stair as a whole.
+test "the work grows with the counts that suit, and not with all pairs of counts" (seed: u64) {
+  var rng = random.new(seed)
+  var limits = "rise 1 to 1000; going 1 to 300", entries: List<Text> = ["height 0"], height = 0
+  for _ in 0..rng.between(1, 3) {
+    height += rng.between(3000, 6000)
+    entries += ["length 1000000", "height {height}.00{rng.below(2)}, pack 0.00{rng.below(2)}"]
+  }
+
+  // A loose level allows the flight at it almost any count, so that something else has to decide.
+  loose = "height {height + 1}, pack 20000"
+  match rng.below(4) {
+    0 => entries += ["length {rng.below(3)}", loose]
+    1 => {
+      limits.add("; steps 1 to 50")
+      entries += ["length 1000000", loose]
+    }
+    2 => {
+      limits = "rise 1 to 1; going 1 to 300"
+      entries += ["length 1000000", loose, "length 1000000", "height {height + 5000}"]
+    }
+    else => {}
+  }
+
+  _ = quick_answer(samples.stair(limits, entries.map(entry => entry[..])))
+}
