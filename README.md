@@ -118,4 +118,4 @@ These are only tested:
 - **The choices among what's workable:** which rise, going and packing a layout gets, and which group is named if several disagree. These are compared with the slow solver.
 - The exit codes, and stopping when there are too many counts of steps to try. A flight that fails on its own is named even then.
 
-Overflow is checked as the program runs, so it would stop the program, and not give a wrong answer. That it doesn't happen is only tested, on a few stairs with the largest numbers. Nothing limits the time taken, and flights of many thousands of steps can take minutes.
+Overflow is checked as the program runs, so it would stop the program, and not give a wrong answer. That it doesn't happen is only tested, on a few stairs with the largest numbers. Nothing limits the time taken. Drawn stairs with thousands of steps in a flight are tested to be quick, but finding the disagreement among thousands of flights can take minutes.

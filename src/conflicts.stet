@@ -147,6 +147,7 @@ fn share_a_rise(sections: [Stair]) -> Bool {
 
 fn possible_rises(stair: Stair) -> List<Interval> {
   claim every rise: Fraction { covers(result, rise) == search.is_possible(stair, rise) }
+  claim fraction.are_apart(result)
 
   fraction.merge(search.plans(stair).map(plan => plan.rises))
 }

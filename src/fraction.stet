@@ -91,16 +91,19 @@ pub fn Interval.nearest_to(self, target: Fraction) -> Fraction {
 // Returns the same values as ranges that don't overlap, lowest first.
 pub fn merge(take intervals: List<Interval>) -> List<Interval> {
   claim every value: Fraction { covers(result, value) == covers(old intervals, value) }
+  claim are_apart(result)
 
   intervals.sort_with((a, b) => not b.low.is_at_most(a.low))
 
   var merged = List<Interval>()
   for index, interval in intervals {
     invariant every value: Fraction { covers(merged, value) == covers(intervals[..index], value) }
+    invariant are_apart(merged)
     invariant if merged.last() is some(last) {
       every later in index..intervals.size { last.low.is_at_most(intervals[later].low) }
     }
 
+    if interval.is_empty() { continue }
     if merged.last() is some(last) and interval.low.is_at_most(last.high) {
       if last.high.is_at_most(interval.high) { merged[merged.size - 1].high = interval.high }
     } else {
@@ -111,12 +114,21 @@ pub fn merge(take intervals: List<Interval>) -> List<Interval> {
   merged
 }
 
+// Each range holds something, and ends below the start of every later one.
+pub spec fn are_apart(intervals: [Interval]) -> Bool {
+  every later, interval in intervals {
+    interval.low.is_at_most(interval.high)
+      and every earlier in 0..later { not interval.low.is_at_most(intervals[earlier].high) }
+  }
+}
+
 pub spec fn covers(intervals: [Interval], value: Fraction) -> Bool {
   any interval in intervals { interval.has(value) }
 }
 
-// Whether some value is in one of the ranges of every list.
+// Whether some value is in one of the ranges of every list. Each list is as `merge` leaves it.
 pub fn have_value_in_common(choices: [List<Interval>]) -> Bool {
+  proved require every ranges in choices { are_apart(ranges) }
   claim result == any value: Fraction { all_cover(choices, value) }
 
   prove all_cover(choices, Fraction(0)) or choices.size > 0
@@ -133,13 +145,29 @@ pub fn have_value_in_common(choices: [List<Interval>]) -> Bool {
     a_start_is_shared(choices, value)
   }
 
-  choices.any(ranges => ranges.any(range => is_in_all(choices, range.low)))
+  choices.any(ranges => has_shared_start(choices, ranges))
+}
+
+fn has_shared_start(choices: [List<Interval>], ranges: [Interval]) -> Bool {
+  proved require every others in choices { are_apart(others) }
+  claim result == any range in ranges { all_cover(choices, range.low) }
+
+  ranges.any(range => is_in_all(choices, range.low))
 }
 
 fn is_in_all(choices: [List<Interval>], value: Fraction) -> Bool {
+  proved require every ranges in choices { are_apart(ranges) }
   claim result == all_cover(choices, value)
 
-  choices.all(ranges => ranges.any(range => range.has(value)))
+  choices.all(ranges => is_in_one(ranges, value))
+}
+
+fn is_in_one(ranges: [Interval], value: Fraction) -> Bool {
+  proved require are_apart(ranges)
+  claim result == covers(ranges, value)
+
+  next = ranges.partition_point(range => not value.is_at_most(range.high))
+  next < ranges.size and ranges[next].has(value)
 }
 
 pub spec fn all_cover(choices: [List<Interval>], value: Fraction) -> Bool {

@@ -30,6 +30,11 @@ test "merging joins ranges that touch or nest, and keeps the gaps" {
   expect merge(ranges) == [Interval.dividing(1, 5, 1), Interval.dividing(7, 8, 1)]
 }
 
+test "merging drops a range that's empty" {
+  expect merge([Interval.dividing(1, 2, 1), Interval.dividing(4, 3, 1)])
+    == [Interval.dividing(1, 2, 1)]
+}
+
 test "values are put in order, and equal ones stay as they were" {
   values = [Fraction(2, 4), Fraction(3), Fraction(-1), Fraction(1, 2)]
   expect ascending_order(values) == [2, 0, 3, 1]

@@ -41,19 +41,19 @@ fn climb(stair: Stair, flight: Size, below: [Plan]) -> List<Plan> {
   claim are_all_plans(stair, flight + 2, result)
   claim if are_in_order(below) { are_in_order(result) }
 
-  (fewest, most) = counts_to_try(stair, flight)
   var found = List<Plan>()
   for index, plan in below {
     invariant are_exact(stair, flight + 2, found)
     invariant if are_in_order(below) { are_in_order(found) and all_precede(found, below, index) }
     invariant every done in below[..index] {
-      every count in fewest..most + 1 { is_tried(stair, done, count, found) }
+      every count: Int { is_tried(stair, done, count, found) }
     }
 
+    (fewest, most) = counts_to_try(stair, plan)
     for count in fewest..most + 1 {
       invariant are_exact(stair, flight + 2, found)
       invariant every done in below[..index] {
-        every other in fewest..most + 1 { is_tried(stair, done, other, found) }
+        every other: Int { is_tried(stair, done, other, found) }
       }
 
       invariant every fewer in fewest..count { is_tried(stair, plan, fewer, found) }
@@ -68,21 +68,41 @@ fn climb(stair: Stair, flight: Size, below: [Plan]) -> List<Plan> {
     }
   }
 
-  proof none_is_missed(stair, flight, below, found, fewest, most)
+  proof none_is_missed(stair, flight, below, found)
   found
 }
 
-// The fewest and the most steps that could climb a flight, going by the limits on the rise alone.
-fn counts_to_try(stair: Stair, flight: Size) -> (Positive, Int) {
-  require flight < stair.flights.size
-  claim counts_are_within(stair, flight, result.0, result.1)
+// The fewest and the most steps that the next flight could have, at the rises that a plan has left.
+fn counts_to_try(stair: Stair, plan: Plan) -> (Positive, Int) {
+  proved require is_exact(stair, plan) and 1 <= plan.steps_to.size < stair.levels.size
+  claim counts_are_within(stair, plan, result.0, result.1)
 
-  foot = stair.levels[flight]
-  head = stair.levels[flight + 1]
-  fewest = (head.lowest() - foot.highest()).ceil_div(stair.limits.rise.most)
-  most = (head.highest() - foot.lowest()).floor_div(stair.limits.rise.least)
-  proof rise_limits_bound_the_counts(stair, flight, max(fewest, 1), most)
-  (max(fewest, 1), most)
+  flight = plan.steps_to.size - 1
+  room = stair.flights[flight].length / stair.limits.going.least + 1
+  var fewest = stair.limits.steps.least, most = min(stair.limits.steps.most, room)
+  for level, steps in plan.steps_to {
+    invariant fewest >= 1 and counts_are_within(stair, plan, fewest, most)
+
+    (low, high) = counts_between(stair.levels[level], stair.levels[flight + 1], plan.rises)
+    climbed = plan.steps_to[flight] - steps
+    fewest = max(fewest, low - climbed)
+    most = min(most, high - climbed)
+    proof one_level_bounds_the_counts(stair, plan, level, low, high)
+  }
+
+  (fewest, most)
+}
+
+// The fewest and the most steps that could join two levels, at any of these step heights.
+fn counts_between(lower: Level, upper: Level, rises: Interval) -> (Int, Int) {
+  require rises.low.numerator > 0 and rises.high.numerator > 0
+  claim joins_are_within(lower, upper, rises, result.0, result.1)
+
+  Interval { low, high } = rises
+  (
+    ((upper.lowest() - lower.highest()) * high.denominator).ceil_div(high.numerator),
+    ((upper.highest() - lower.lowest()) * low.denominator).floor_div(low.numerator),
+  )
 }
 
 fn add_flight(stair: Stair, plan: Plan, count: Positive) -> Plan? {

@@ -74,13 +74,27 @@ pub spec fn are_all_plans(stair: Stair, level_count: Int, found: [Plan]) -> Bool
   }
 }
 
-pub spec fn counts_are_within(stair: Stair, flight: Size, fewest: Int, most: Int) -> Bool {
-  flight < stair.flights.size and every count: Int {
+// No other count of steps can follow the plan.
+pub spec fn counts_are_within(stair: Stair, plan: Plan, fewest: Int, most: Int) -> Bool {
+  last = plan.steps_to.last() else return false
+  every count: Int {
     every rise: Fraction {
-      if is_comfortable(stair.limits, rise)
-          and joins(stair.levels[flight], stair.levels[flight + 1], count, rise) {
-        fewest <= count <= most
-      }
+      if suits(stair, plan.steps_to + [last + count], rise) { fewest <= count <= most }
+    }
+  }
+}
+
+// No other count of steps joins the levels at one of these step heights.
+pub spec fn joins_are_within(
+  lower: Level,
+  upper: Level,
+  rises: Interval,
+  fewest: Int,
+  most: Int,
+) -> Bool {
+  every count: Int {
+    every rise: Fraction {
+      if rises.has(rise) and joins(lower, upper, count, rise) { fewest <= count <= most }
     }
   }
 }

@@ -22,6 +22,20 @@ kilometre_stair 12 | "$PROGRAM" 2> err || code=$?
 [ "$code" = 1 ]
 grep -q "and 'Last' disagree" err
 
+# Prints two flights of up to 200,000 steps, with the top floor at $1.
+long_flights() {
+  printf 'rise 1 to 1000\ngoing 1 to 300\nlevel A: height 0\nflight F: length 1000000\n'
+  printf 'level B: height 200000\nflight G: length 1000000\nlevel C: height %s\n' "$1"
+}
+
+long_flights 400000 | "$PROGRAM" > out
+grep -q '^199,801 workable layouts' out
+
+code=0
+long_flights 400000.001 | "$PROGRAM" 2> err || code=$?
+[ "$code" = 1 ]
+grep -q "flights 'F' and 'G' disagree" err
+
 # Every number is at an end of its range.
 "$PROGRAM" > out <<END
 rise 1 to 1000000

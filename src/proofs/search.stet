@@ -18,37 +18,24 @@ proof fn one_more_level(stair: Stair, steps_to: [Int], total: Int, rise: Fractio
     == (suits(stair, steps_to, rise) and suits_next(stair, steps_to, total, rise))
 }
 
-proof fn rise_limits_bound_the_climb(
-  limits: Limits,
-  foot: Level,
-  head: Level,
-  count: Int,
-  rise: Fraction,
-) {
-  require is_comfortable(limits, rise), joins(foot, head, count, rise)
-  claim head.lowest() - foot.highest() <= count * limits.rise.most
-  claim count * limits.rise.least <= head.highest() - foot.lowest()
-}
+proof fn one_level_bounds_the_counts(stair: Stair, plan: Plan, level: Int, fewest: Int, most: Int) {
+  require is_exact(stair, plan), 0 <= level < plan.steps_to.size < stair.levels.size
 
-proof fn rise_limits_bound_the_counts(stair: Stair, flight: Size, fewest: Int, most: Int) {
-  require flight < stair.flights.size
+  spec head = stair.levels[plan.steps_to.size]
+  spec last = plan.steps_to[plan.steps_to.size - 1]
+  spec climbed = last - plan.steps_to[level]
 
-  spec foot = stair.levels[flight]
-  spec head = stair.levels[flight + 1]
+  require joins_are_within(stair.levels[level], head, plan.rises, fewest, most)
 
-  require fewest == 1 or (fewest - 1) * stair.limits.rise.most < head.lowest() - foot.highest()
-  require (most + 1) * stair.limits.rise.least > head.highest() - foot.lowest()
-
-  claim counts_are_within(stair, flight, fewest, most)
+  claim counts_are_within(stair, plan, fewest - climbed, most - climbed)
 
   prove every count: Int {
     every rise: Fraction {
-      if is_comfortable(stair.limits, rise) and joins(foot, head, count, rise) {
-        fewest <= count <= most
-      }
+      if suits(stair, plan.steps_to + [last + count], rise) { fewest <= climbed + count <= most }
     }
   } by {
-    rise_limits_bound_the_climb(stair.limits, foot, head, count, rise)
+    one_more_level(stair, plan.steps_to, last + count, rise)
+    prove plan.rises.has(rise) and joins(stair.levels[level], head, climbed + count, rise)
   }
 }
 
@@ -60,18 +47,10 @@ spec fn is_tried(stair: Stair, plan: Plan, count: Int, found: [Plan]) -> Bool {
 }
 
 // The counts of any plan begin with those of a plan that's one flight shorter.
-proof fn none_is_missed(
-  stair: Stair,
-  flight: Size,
-  below: [Plan],
-  found: [Plan],
-  fewest: Int,
-  most: Int,
-) {
-  require counts_are_within(stair, flight, fewest, most)
+proof fn none_is_missed(stair: Stair, flight: Size, below: [Plan], found: [Plan]) {
   require are_all_plans(stair, flight + 1, below), are_exact(stair, flight + 2, found)
   require every plan in below {
-    every count in fewest..most + 1 { is_tried(stair, plan, count, found) }
+    every count: Int { is_tried(stair, plan, count, found) }
   }
 
   claim are_all_plans(stair, flight + 2, found)
@@ -86,7 +65,7 @@ proof fn none_is_missed(
     spec start = steps_to[..flight + 1]
     spec count = steps_to[flight + 1] - steps_to[flight]
     one_more_level(stair, start, steps_to[flight + 1], rise)
-    prove fewest <= count <= most
+    prove every plan in below { is_tried(stair, plan, count, found) }
   }
 }
 
