@@ -128,9 +128,7 @@ fn choose_packing(stair: Stair, plan: Plan, rise: Fraction) -> List<Int> {
 fn choose_going(stair: Stair, plan: Plan, rise: Fraction) -> Int {
   proved require plan.steps_to.size == stair.levels.size
     and search.suits(stair, plan.steps_to, rise)
-  claim comfortable_goings(stair.limits, rise).0
-    <= result
-    <= comfortable_goings(stair.limits, rise).1
+  claim agreement.is_comfortable(stair.limits, rise, result)
   claim fits(stair, plan, stair.flights.size, result, rise.denominator)
 
   scale = rise.denominator
