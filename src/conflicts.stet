@@ -68,8 +68,10 @@ pub fn diagnose(stair: Stair) -> Conflict {
   // Let each flight off in turn, if the others still disagree without it.
   var suspects = flights
   for flight in reverse 0..stair.flights.size {
-    // The suspects still disagree, and each one that's been kept so far is needed for that.
+    // The suspects still disagree.
     invariant are_flights(stair, suspects) and not can_build(stair, suspects)
+
+    // Each one that's been kept so far is needed for that.
     invariant are_needed(stair, suspects, flight)
 
     others = suspects.filter(suspect => suspect != flight)
@@ -237,7 +239,6 @@ fn least_length(stair: Stair, flight: Size, steps: Positive) -> Int {
       }
     }
   } by {
-    prove rise.is_at_most(between.high)
     more_and_lower_steps_are_longer(stair, steps, highest, count, rise, length - 1)
   }
 

@@ -43,7 +43,6 @@ fn climb(stair: Stair, flight: Size, below: [Plan]) -> List<Plan> {
 
   var found = List<Plan>()
   for index, plan in below {
-    invariant are_exact(stair, flight + 2, found)
     invariant if are_in_order(below) { are_in_order(found) and all_precede(found, below, index) }
     invariant every done in below[..index] {
       every count: Int { is_tried(stair, done, count, found) }
@@ -52,9 +51,6 @@ fn climb(stair: Stair, flight: Size, below: [Plan]) -> List<Plan> {
     (fewest, most) = counts_to_try(stair, plan)
     for count in fewest..most + 1 {
       invariant are_exact(stair, flight + 2, found)
-      invariant every done in below[..index] {
-        every other: Int { is_tried(stair, done, other, found) }
-      }
 
       invariant every fewer in fewest..count { is_tried(stair, plan, fewer, found) }
 
@@ -81,7 +77,8 @@ fn counts_to_try(stair: Stair, plan: Plan) -> (Positive, Int) {
   room = stair.flights[flight].length / stair.limits.going.least + 1
   var fewest = stair.limits.steps.least, most = min(stair.limits.steps.most, room)
   for level, steps in plan.steps_to {
-    invariant fewest >= 1 and counts_are_within(stair, plan, fewest, most)
+    // Each level below narrows the counts, and none that could suit is lost.
+    invariant counts_are_within(stair, plan, fewest, most)
 
     (low, high) = counts_between(stair.levels[level], stair.levels[flight + 1], plan.rises)
     climbed = plan.steps_to[flight] - steps

@@ -58,7 +58,6 @@ proof fn it_takes_two(stair: Stair, suspects: [Int]) {
 
   spec flight = suspects.first() else 0
   prove can_build(stair, [flight])
-  if suspects.size < 2 { agreement.fewer_can_build(stair, [flight], suspects) }
 }
 
 // Whether a count can climb a flight depends only on the lowest and the highest comfortable rise.

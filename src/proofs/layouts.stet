@@ -93,21 +93,4 @@ proof fn order_is_kept(
 
   claim layouts.all_distinct(layout => layout.plan.steps_to)
   claim rules.are_best_first(limits, layouts)
-
-  prove every index, plan in plans {
-    any layout in layouts { layout.plan == plan }
-  } by {
-    prove order.has(index)
-  }
-
-  prove every later in 0..layouts.size {
-    every earlier in 0..later {
-      layouts[earlier].plan.steps_to != layouts[later].plan.steps_to
-        and rules.comes_before(limits, layouts[earlier], layouts[later])
-    }
-  } by {
-    spec first = min(order[earlier], order[later])
-    spec second = max(order[earlier], order[later])
-    prove rules.has_fewer_lower_down(plans[first].steps_to, plans[second].steps_to)
-  }
 }

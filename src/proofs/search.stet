@@ -34,7 +34,6 @@ proof fn one_level_bounds_the_counts(stair: Stair, plan: Plan, level: Int, fewes
       if suits(stair, plan.steps_to + [last + count], rise) { fewest <= climbed + count <= most }
     }
   } by {
-    one_more_level(stair, plan.steps_to, last + count, rise)
     prove plan.rises.has(rise) and joins(stair.levels[level], head, climbed + count, rise)
   }
 }
