@@ -4,7 +4,9 @@
 - **Which comfort limits?** The spec doesn't name them. They are the step height, the going, the stride (two step heights plus a going) and the steps in a flight. Pitch and headroom aren't looked at.
 - **Does "feel the same" cover the going?** Taken as yes: a layout has one going for all its flights. That rules out no step height, but one short flight shortens every tread.
 - **What does a flight's length measure?** The level distance from its first riser to its last. The landing is the last step, so a flight of 8 steps has 7 goings.
-- **Do the limits apply to the rounded marks?** They apply to the true positions. The gap between two marks can differ from the true step height by less than one graduation, so it can pass a limit that isn't a whole number of graduations.
+- **Do the limits apply to the rounded marks?** They apply to the true positions. The gap between two marks can differ from the true step height by less than one graduation, so it can pass a limit that isn't a whole number of graduations: a limit of 7.7 in can get marks 7 3/4 apart. In the same way, a flight of 459.6 mm can get its last mark at 460, and a level's mark can be up to half a graduation under its bare height. The alternative is to refuse such layouts, or to warn of them.
+- **May a finish be thicker than a step is high?** Taken as yes, as for solid stone treads. So a tread finish of 250, typed for 25, gets a first structure mark below the floor, with no warning. The alternative is to refuse it.
+- **Are three decimal places enough in a failure?** Taken as yes. Rises that differ by less can look the same: 11 steps in 77 5/8 in and 12 in 84 11/16 both show as ~7.057, above "They have no rise in common". The alternative is to print exact fractions there.
 - **Does a stair with very loose landings need an answer?** Taken as no. If a dozen landings can each be packed by three steps, or thirty by a little over one, the search stops with exit code 3. It then lists no layout, and doesn't name flights that disagree with each other, so rules 3 and 5 give way. The alternative is a search that doesn't hold every count of steps, and gives no total of layouts.
 
 ## Rules that must always hold

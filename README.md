@@ -100,7 +100,7 @@ The proofs start from the stair once it's been read, and stop at the numbers tha
 
 These are proved of the layouts. src/rules.stet says what a workable layout is.
 - In every layout, the equal steps, the packing and the finishes add up exactly to each finished floor height.
-- Every layout is within your limits, fits each flight's length, and neither cuts a level down nor packs it more than you allowed.
+- Every layout is within your limits, fits each flight's length, and neither cuts a level down nor packs it more than you allowed. That's said of its true positions, which a mark can miss by half a graduation.
 - No workable counts of steps are missed, none are offered twice, and each range of rise holds just the step heights that work.
 - The layouts are in order of how near their rise is to the middle of its limits. In a tie, fewer steps lower down come first.
 - Every step has a mark, which is the graduation nearest to its true position.
