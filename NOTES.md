@@ -1,13 +1,8 @@
 # Notes
 
 ## Open questions about the spec
-- **Which comfort limits?** The spec doesn't name them. They are the step height, the going, the stride (two step heights plus a going) and the steps in a flight. Pitch and headroom aren't looked at.
-- **Does "feel the same" cover the going?** Taken as yes: a layout has one going for all its flights. That rules out no step height, but one short flight shortens every tread.
-- **What does a flight's length measure?** The level distance from its first riser to its last. The landing is the last step, so a flight of 8 steps has 7 goings.
-- **Do the limits apply to the rounded marks?** They apply to the true positions. The gap between two marks can differ from the true step height by less than one graduation, so it can pass a limit that isn't a whole number of graduations: a limit of 7.7 in can get marks 7 3/4 apart. In the same way, a flight of 459.6 mm can get its last mark at 460, and a level's mark can be up to half a graduation under its bare height. The alternative is to refuse such layouts, or to warn of them.
 - **May a finish be thicker than a step is high?** Taken as yes, as for solid stone treads. So a tread finish of 250, typed for 25, gets a first structure mark below the floor, with no warning. The alternative is to refuse it.
 - **Are three decimal places enough in a failure?** Taken as yes. Rises that differ by less can look the same: 11 steps in 77 5/8 in and 12 in 84 11/16 both show as ~7.057, above "They have no rise in common". The alternative is to print exact fractions there.
-- **Does a stair with very loose landings need an answer?** Taken as no. If a dozen landings can each be packed by three steps, or thirty by a little over one, the search stops with exit code 3. It then lists no layout, and doesn't name flights that disagree with each other, so rules 3 and 5 give way. The alternative is a search that doesn't hold every count of steps, and gives no total of layouts.
 
 ## Rules that must always hold
 1. Every step of my stair is the same height, and the steps and finishes add up exactly to each finished floor height.
@@ -18,6 +13,10 @@
 6. My measurements are used exactly as I typed them, or refused.
 
 ## Other rules
+- The comfort limits are the rise, the going, the stride and the steps in a flight.
+- A layout has one going for all its flights, so one short flight shortens every tread.
+- A flight's length runs from its first riser to its last. The landing is the last step, so a flight of 8 steps has 7 goings.
+- Limits apply to true positions. A rounded mark that passes one is neither refused nor warned of, so a limit of 7.7 in can get marks 7 3/4 apart.
 - A value that's exactly on a limit is within it.
 - Layouts are listed by how near their rise is to the middle of the rise's limits. In a tie, the one with fewer steps in the lower flights comes first.
 - Within its range, a layout takes the rise nearest to the one that needs no packing on the top or the bottom floor. The stair then sits as low as it can.
@@ -29,4 +28,4 @@
 - A line ends with LF or CR LF. One with any other line break inside it, such as a lone CR, is refused.
 - The lowest rise is at least 1 mm or 1 in. Each level's bare height is above the one before it, and no two flights share a name.
 - Inches are printed as fractions when the graduation and the length are both whole sixty-fourths, and otherwise as decimals.
-- The search stops with exit code 3 if it needs more than 2 GiB. That takes millions of ways to count the steps, as from a dozen landings that can each be packed by three steps. A flight that fails on its own is still named.
+- A stair with very loose landings may stop with exit code 3, when the search needs more than 2 GiB. That takes millions of ways to count the steps, as from a dozen landings that can each be packed by three steps. Rules 3 and 5 then give way: no layout is listed, and flights that only disagree with each other aren't named. A flight that fails on its own still is.
