@@ -58,6 +58,70 @@ test "bad input exits with 2" with scenarios {
   })
 }
 
+fn one_flight(hall: Str, flight: Str, top: Str) -> Text {
+  """
+    rise 150 to 190
+    going 230 to 300
+    level Hall: {hall}
+    flight Main: length 1000, {flight}
+    level Top: {top}
+    """
+}
+
+test "a tread that's thicker than the lowest rise is refused" with scenarios {
+  with_tool(() => {
+    expect run_command("", input: one_flight("height 0", "finish 250", "height 700"))
+      == refusal(2, "flight 'Main' has a finish of 250, which is thicker than the lowest rise, 150")
+  })
+}
+
+test "a thick finish is refused on a flight of one step, and above the rise line" with scenarios {
+  with_tool(() => {
+    expect run_command("", input: """
+      going 230 to 300
+      level Hall: height 0
+      flight Lower: length 1000, finish 25
+      level Turn: height 700
+      flight Upper: length 0, finish 150.001
+      level Top: height 875
+      rise 150 to 190
+      """)
+      == refusal(
+        2,
+        "flight 'Upper' has a finish of 150.001, which is thicker than the lowest rise, 150",
+      )
+  })
+}
+
+test "a tread can be as thick as the lowest rise" with scenarios {
+  with_tool(() => {
+    run = run_command("", input: one_flight("height 0", "finish 150", "height 600"))
+    expect run.exit_code == 0 and run.stdout.ends_with("""
+      Flight  Step  Structure  Finished  Along
+      Main       1          0       150      0
+                 2        150       300    265
+                 3        300       450    530
+                 4        600       600    795  Top
+
+      """)
+  })
+}
+
+test "a level's finish can be thicker than any rise" with scenarios {
+  with_tool(() => {
+    input = one_flight("height 0, finish 200", "finish 25", "height 700, finish 200")
+    run = run_command("", input: input)
+    expect run.exit_code == 0 and run.stdout.ends_with("""
+      Flight  Step  Structure  Finished  Along
+      Main       1        350       375      0
+                 2        525       550    265
+                 3        700       725    530
+                 4        700       900    795  Top
+
+      """)
+  })
+}
+
 test "a damaged file is answered or refused, and never crashes" (position: u16, new_byte: u8?) {
   var input = copy each(house, porch, tower).bytes
   index = Int(position) % input.size
