@@ -20,10 +20,20 @@ pub fn for_flight(stair: Stair, layout: Layout, flight: Size) -> List<Mark> {
       and every index, found in result { is_true_mark(stair, layout, flight, index, found) }
   }
 
+  // No tread has to be dug into the floor or landing that its flight starts from.
+  claim if rules.is_workable(stair, layout) {
+    foot = stair.levels[flight]
+    floor = (foot.height + foot.finish) * layout.scale + layout.packing[flight]
+    every tread in layout.plan.steps_to[flight] + 1..layout.plan.steps_to[flight + 1] {
+      true_structure(stair, layout, flight, tread) >= floor
+    }
+  } by {
+    if flight > 0 { layouts.flights_add_up(stair, layout, 0, flight) }
+  }
+
   List.filled_by(layout.plan.steps_in(flight), index => mark(stair, layout, flight, index + 1))
 }
 
-// Judges a mark by counting equal steps all the way from the bottom floor.
 pub spec fn is_true_mark(
   stair: Stair,
   layout: Layout,
@@ -33,19 +43,31 @@ pub spec fn is_true_mark(
 ) -> Bool {
   require flight < stair.flights.size, rules.is_workable(stair, layout)
 
-  bottom = (stair.levels[0].height + stair.levels[0].finish) * layout.scale + layout.packing[0]
-  finished = bottom + found.step * layout.rise
-  structure = if found.step == layout.plan.steps_to[flight + 1] {
-    stair.levels[flight + 1].height * layout.scale + layout.packing[flight + 1]
-  } else {
-    finished - stair.flights[flight].finish * layout.scale
-  }
-
+  finished = true_finished(stair, layout, found.step)
+  structure = true_structure(stair, layout, flight, found.step)
   graduation = stair.ruler.graduation
   found.step == layout.plan.steps_to[flight] + index + 1
     and is_nearest(found.finished, graduation, finished, layout.scale)
     and is_nearest(found.structure, graduation, structure, layout.scale)
     and is_nearest(found.along, graduation, index * layout.going, layout.scale)
+}
+
+// Counts equal steps all the way from the bottom floor.
+pub spec fn true_finished(stair: Stair, layout: Layout, step: Int) -> Int {
+  require rules.is_workable(stair, layout)
+
+  bottom = (stair.levels[0].height + stair.levels[0].finish) * layout.scale + layout.packing[0]
+  bottom + step * layout.rise
+}
+
+pub spec fn true_structure(stair: Stair, layout: Layout, flight: Size, step: Int) -> Int {
+  require flight < stair.flights.size, rules.is_workable(stair, layout)
+
+  if step == layout.plan.steps_to[flight + 1] {
+    stair.levels[flight + 1].height * layout.scale + layout.packing[flight + 1]
+  } else {
+    true_finished(stair, layout, step) - stair.flights[flight].finish * layout.scale
+  }
 }
 
 // `step` is counted from the foot of the flight.

@@ -1,5 +1,6 @@
 import random { Rng }
 import ./numerals
+import ./paper
 import ./typist
 
 const unit = lengths.ticks_per_unit
@@ -156,6 +157,35 @@ test "a stair is read back exactly, however it's typed" (seed: u64) {
   var rng = random.new(seed)
   stair = any_stair(edit rng)
   expect parse(typist.file(stair, edit rng)) == stair
+}
+
+test "a file is refused just when a tread is too thick, and the lowest is named" (seed: u64) {
+  var rng = random.new(seed)
+  stair = any_stair(edit rng)
+  least = stair.limits.rise.least
+
+  // Each flight's line is retyped, mostly with a finish that's within a tick of the limit.
+  var lines = typist.file(stair, edit rng).lines().map(line => "{line}")
+  var finishes = List<Int>()
+  for edit line in lines {
+    if line.words().first() != "flight" { continue }
+    near = (least + rng.between(-1, 1)).clamp(0, 1_000_000 * unit)
+    finish = if rng.chance(0.7) { near } else { any_length(0, edit rng) }
+    finishes.push(finish)
+    line = "flight {finishes.size}: length 1, finish {typist.number(finish, edit rng)}"
+  }
+
+  message = mistake_in(lines.join("\n"))
+  lowest = finishes.find_where(finish => finish > least) else {
+    expect message == "none"
+    return
+  }
+
+  said = paper.blanks(
+    message,
+    "flight '{lowest + 1}' has a finish of _, which is thicker than the lowest rise, _",
+  )
+  expect said.map(paper.exact) == [finishes[lowest], least]
 }
 
 test "whatever ends its lines, a file is read as it looks or refused" (seed: u64) {
