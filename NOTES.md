@@ -1,7 +1,6 @@
 # Notes
 
 ## Open questions about the spec
-- **May a finish be thicker than a step is high?** Taken as yes, as for solid stone treads. So a tread finish of 250, typed for 25, gets a first structure mark below the floor, with no warning. The alternative is to refuse it.
 - **Are three decimal places enough in a failure?** Taken as yes. Rises that differ by less can look the same: 11 steps in 77 5/8 in and 12 in 84 11/16 both show as ~7.057, above "They have no rise in common". The alternative is to print exact fractions there.
 
 ## Rules that must always hold
@@ -11,6 +10,7 @@
 4. Every mark is the graduation nearest to its true position, however far up the stair it is.
 5. When nothing works, I'm told which flights disagree, and no flight is named that isn't part of the trouble.
 6. My measurements are used exactly as I typed them, or refused.
+7. No tread's structure is ever below the finished floor or landing that its flight starts from, before the marks are rounded.
 
 ## Other rules
 - The comfort limits are the rise, the going, the stride and the steps in a flight.
@@ -27,5 +27,7 @@
 - A number has to be a whole count of 1/8000 of the unit, which covers thousandths and sixty-fourths, and no further from 0 than 1,000,000. A fraction has to be less than 1, so that 71/4 isn't taken when 7 1/4 was meant.
 - A line ends with LF or CR LF. One with any other line break inside it, such as a lone CR, is refused.
 - The lowest rise is at least 1 mm or 1 in. Each level's bare height is above the one before it, and no two flights share a name.
+- A flight's finish is held to the first number on the `rise` line, whatever rise the layout would have had, and in a flight of one step too. The refusal names the lowest flight that's too thick, and gives both numbers. It comes after any other mistake in the file.
+- A flight's last step is a level and not a tread, so rule 7 doesn't cover it. Under a thick finish, a level's structure can be below the finished floor before it.
 - Inches are printed as fractions when the graduation and the length are both whole sixty-fourths, and otherwise as decimals.
 - A stair with very loose landings may stop with exit code 3, when the search needs more than 2 GiB. That takes millions of ways to count the steps, as from a dozen landings that can each be packed by three steps. Rules 3 and 5 then give way: no layout is listed, and flights that only disagree with each other aren't named. A flight that fails on its own still is.

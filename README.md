@@ -37,6 +37,8 @@ level First floor: height 2630, pack 5, finish 12
 
 Write numbers as `180`, `12.5` or `7 1/4`. The baseline can be any level line, and a height below it is negative. `#` starts a comment.
 
+A flight's finish can't be thicker than the lowest rise, which is the first number on the `rise` line, or its first tread could need building below the floor. It can be equal, so for solid stone treads, raise your lowest rise to their thickness. A level's finish has no such limit.
+
 ## What it prints
 ```
 2 workable layouts, in millimetres (~ means rounded)
@@ -104,6 +106,7 @@ These are proved of the layouts. src/rules.stet says what a workable layout is.
 - No workable counts of steps are missed, none are offered twice, and each range of rise holds just the step heights that work.
 - The layouts are in order of how near their rise is to the middle of its limits. In a tie, fewer steps lower down come first.
 - Every step has a mark, which is the graduation nearest to its true position.
+- No tread's structure is below the finished floor or landing that its flight starts from, before the marks are rounded. That rests on the limit on a flight's finish, which is checked whenever a stair is made.
 
 These are proved of a failure. src/agreement.stet says what it means for flights to agree, and src/conflict_terms.stet what each reason means.
 - A reason is only looked for if the stair can't be built, and your limits alone are blamed just when no rise and going meet them.
@@ -112,7 +115,7 @@ These are proved of a failure. src/agreement.stet says what it means for flights
 - The test behind "no rise in common" is true just when the named flights couldn't share a rise even with landings of their own.
 
 These are only tested:
-- **Reading the file.** Drawn stairs, typed in many ways, are read back exactly. After a slip of the keys, a file is either refused or matches a second, simple reader. With unusual line endings, it's either refused or read as it looks. Numbers are also compared with that reader, on every text of up to six characters made from `018./-` and a space.
+- **Reading the file.** Drawn stairs, typed in many ways, are read back exactly. After a slip of the keys, a file is either refused or matches a second, simple reader. With unusual line endings, it's either refused or read as it looks. With finishes drawn around the lowest rise, it's refused just when a flight's is thicker. Numbers are also compared with that reader, on every text of up to six characters made from `018./-` and a space.
 - **The printed tables.** The command is run on hundreds of drawn stairs, of up to 8 flights of up to 18 steps, and its tables are read back. They have to add up, keep to the limits, and match the layout that was asked for, as a separate slow solver finds it.
 - **The printed failures.** Every name, count, range and verdict is read back in the same way, from drawn stairs of that size.
 - **The choices among what's workable:** which rise, going and packing a layout gets, and which group is named if several disagree. These are compared with the slow solver.

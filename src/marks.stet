@@ -24,8 +24,8 @@ pub fn for_flight(stair: Stair, layout: Layout, flight: Size) -> List<Mark> {
   claim if rules.is_workable(stair, layout) {
     foot = stair.levels[flight]
     floor = (foot.height + foot.finish) * layout.scale + layout.packing[flight]
-    every tread in layout.plan.steps_to[flight] + 1..layout.plan.steps_to[flight + 1] {
-      true_structure(stair, layout, flight, tread) >= floor
+    every tread in result[..result.size - 1] {
+      true_structure(stair, layout, flight, tread.step) >= floor
     }
   } by {
     if flight > 0 { layouts.flights_add_up(stair, layout, 0, flight) }

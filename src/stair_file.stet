@@ -89,9 +89,16 @@ fn Draft.to_stair(self) -> Stair {
   if @levels.size == @flights.size { fail Mistake("'{top_flight.name}' needs a level to end at") }
 
   unit = @unit else Unit.millimetres
+  ruler = Ruler { unit, graduation: @graduation else unit.usual_graduation }
+  if @flights.first_where(flight => flight.finish > rise.least) is some(thick) {
+    fail Mistake(
+      "flight '{thick.name}' has a finish of {ruler.show(thick.finish)}, which is thicker than the lowest rise, {ruler.show(rise.least)}"
+    )
+  }
+
   steps = @steps else Bounds { least: 1, most: Int.max_value() }
   Stair {
-    ruler: Ruler { unit, graduation: @graduation else unit.usual_graduation },
+    ruler,
     limits: Limits { rise, going, stride: @stride, steps },
     levels: @levels,
     flights: @flights,

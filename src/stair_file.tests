@@ -103,6 +103,11 @@ test "levels and flights take turns, from the bottom up" {
     == "line 7: 'C' isn't above 'Top': measure each height from the baseline"
 }
 
+test "a thick tread is reported in the file's units, wherever they're given" {
+  expect mistake_in("{shortest.replace("length 3000", "length 3000, finish 150 1/4")}\nunits in")
+    == "flight 'Only' has a finish of 150 1/4, which is thicker than the lowest rise, 150"
+}
+
 test "the limits are never made up" {
   expect mistake_in("") == "the step height needs limits, as in 'rise 150 to 190'"
   expect mistake_in("rise 1 to 2") == "the going needs limits, as in 'going 230 to 300'"
@@ -130,6 +135,7 @@ fn any_stair(edit rng: Rng) -> Stair {
 
   heights.sort()
 
+  rise = any_bounds(unit, edit rng)
   var levels = List<Level>(), flights = List<Flight>()
   for index, height in heights {
     name = names[rng.below(names.size)]
@@ -137,11 +143,12 @@ fn any_stair(edit rng: Rng) -> Stair {
     levels.push(Level { name, height, max_packing, finish: any_length(0, edit rng) })
     if index == 0 { continue }
     length = any_length(0, edit rng)
-    flights.push(Flight { name: "{name} {index}", length, finish: any_length(0, edit rng) })
+    finish = min(any_length(0, edit rng), rise.least)
+    flights.push(Flight { name: "{name} {index}", length, finish })
   }
 
   limits = Limits {
-    rise: any_bounds(unit, edit rng),
+    rise,
     going: any_bounds(1, edit rng),
     stride: if rng.chance(0.5) { any_bounds(1, edit rng) } else { none },
     steps: if rng.chance(0.5) { any_bounds(1, edit rng) } else { any_steps },

@@ -37,7 +37,7 @@ long_flights 400000.001 | "$PROGRAM" 2> err || code=$?
 grep -q "flights 'F' and 'G' disagree" err
 
 # Every number is at an end of its range.
-"$PROGRAM" > out <<END
+cat > extreme <<END
 rise 1 to 1000000
 going 0.000125 to 1000000
 stride 0.000125 to 1000000
@@ -47,6 +47,12 @@ level Bottom: height -1000000
 flight Only: length 1000000, finish 1000000
 level Top: height 1000000, pack 1000000, finish 1000000
 END
+code=0
+"$PROGRAM" extreme 2> err || code=$?
+[ "$code" = 2 ]
+grep -q 'a finish of 1000000, which is thicker than the lowest rise, 1$' err
+
+sed '/^flight/s/finish 1000000/finish 1/' extreme | "$PROGRAM" > out
 grep -q '^11 workable layouts' out
 
 # The longest that a flight can need to be.
