@@ -63,6 +63,49 @@ test "a disagreement about a landing is told apart from one about the rise" {
     """
 }
 
+fn two_flights_in_inches(top: Str) -> Stair {
+  entries = ["height 0", "length 130", "height 77 5/8", "length 130", "height {top}"]
+  samples.stair("units in; rise 7 to 7 1/2; going 10 to 11", entries)
+}
+
+test "rises that disagree get as many places as it takes to show it" {
+  expect explained(two_flights_in_inches("162 5/16")) == """
+    no layout works: flights 'F0' and 'F1' disagree.
+
+    On its own, each could have:
+
+    Flight  Steps  Range of rise
+    F0         11  only ~7.0568
+    F1         12  only ~7.0573
+
+    They have no rise in common.
+    """
+  expect explained(two_flights_in_inches("162 1/4"))
+    .contains("F0         11  only ~7.057\nF1         12  only ~7.052\n")
+}
+
+test "a rise that just misses a limit doesn't look like the limit" {
+  entries = ["height 0", "length 1000", "height 570.001"]
+  expect explained(samples.stair("rise 180 to 190; going 230 to 300", entries)) == """
+    no layout works.
+
+    Flight 'F0' has no whole count of steps with a rise of 180 to 190.
+      3 steps: only ~190.0003
+      4 steps: only 142.50025
+    """
+}
+
+test "every rounded rise in a message has the same places" {
+  entries = ["height 0", "length 130", "height 84 11/16"]
+  expect explained(samples.stair("units in; rise 7 to 7.057; going 10 to 11", entries)) == """
+    no layout works.
+
+    Flight 'F0' has no whole count of steps with a rise of 7 to 7.057.
+      12 steps: only ~7.0573
+      13 steps: only ~6.5144
+    """
+}
+
 fn steps_text(count: Int) -> Text { count.with_noun("step", "steps") }
 
 fn counts_text(fewest: Int, most: Int) -> Text {
