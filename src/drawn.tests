@@ -60,6 +60,46 @@ pub fn stair(trouble: F64, edit rng: Rng) -> Stair {
   }
 }
 
+// Each flight is within a hair of one rise, and often so is a limit on the rise or the stride.
+pub fn close_stair(edit rng: Rng) -> Stair {
+  unit = Unit.all[rng.below(2)]
+  tape = Tape {
+    ticks_per_mm: if unit is :inches { 315 } else { 8000 },
+    grain: one_of([1, 4, 125], edit rng),
+  }
+
+  rise = tape.between(160, 180, edit rng)
+  hair = one_of([1, 3, 20, 200], edit rng)
+  var levels: List<Level> = [Level { name: "Floor 0", height: 0, max_packing: 0, finish: 0 }]
+  var flights = List<Flight>()
+  for index in 1..=rng.between(1, 4) {
+    count = rng.between(1, 18)
+    height = levels[index - 1].height + count * rise + rng.between(-hair, hair)
+    max_packing = one_of([0, 0, 1, hair], edit rng)
+    levels.push(Level { name: "Floor {index}", height, max_packing, finish: 0 })
+    flights.push(Flight { name: "Run {index}", length: count * 2 * rise, finish: 0 })
+  }
+
+  going = tape.between(220, 250, edit rng)
+  margin = 10 * tape.ticks_per_mm
+  stride = 2 * rise + going
+  limits = Limits {
+    rise: Bounds {
+      least: rise - one_of([0, 1, margin, margin], edit rng),
+      most: rise + one_of([0, 1, margin, margin], edit rng),
+    },
+    going: Bounds { least: going, most: going },
+    stride: if rng.chance(0.3) {
+      Bounds { least: stride - one_of([1, margin], edit rng), most: stride + rng.below(4) }
+    } else {
+      none
+    },
+    steps: Bounds { least: 1, most: Int.max_value() },
+  }
+
+  Stair { ruler: Ruler { unit, graduation: unit.usual_graduation }, limits, levels, flights }
+}
+
 fn limits(tape: Tape, trouble: F64, edit rng: Rng) -> Limits {
   stride = tape.between(560, if rng.chance(trouble) { 750 } else { 610 }, edit rng)
   Limits {

@@ -1,9 +1,9 @@
-import random
+import random { Rng }
 import server/scenarios { run_command }
 import ./drawn
 import ./full_model { Rise, Way }
 import ./main
-import ./paper { blanks, exact, shows_range }
+import ./paper { Quoted, blanks, exact, range_ends }
 import ./samples { house_limits, roomy_stair }
 import ./stairs { Bounds, Limits }
 import ./typist
@@ -120,8 +120,9 @@ fn ways_with_length(take stair: Stair, flight: Int, length: Int) -> List<Way> {
 
 const ample_length = 100_000 * 8000
 
-// Checks what's said of a flight that fails on its own, and returns the kind of reason.
-fn check_misfit(stair: Stair, flight: Int, lines: [Str]) -> Text {
+// Checks what's said of a flight that fails on its own, and returns the kind of reason. Its rises
+// are added to `quoted`, to be checked with the rest of the message's.
+fn check_misfit(stair: Stair, flight: Int, lines: [Str], edit quoted: List<Quoted>) -> Text {
   reason = blanks(lines[0], "Flight '{stair.flights[flight].name}' _")[0]
   allowed = stair.limits.steps
   unlimited = Stair {
@@ -130,7 +131,9 @@ fn check_misfit(stair: Stair, flight: Int, lines: [Str]) -> Text {
   }
 
   counts = ways_with_length(unlimited, flight, ample_length).map(way => way.counts[0])
-  if counts.is_empty() { return check_no_count(stair, flight, reason, lines[1..]) }
+  if counts.is_empty() {
+    return check_no_count(stair, flight, reason, lines[1..], edit quoted)
+  }
 
   expect lines.size == 1
   if not counts.any(count => allowed.least <= count <= allowed.most) {
@@ -148,7 +151,13 @@ fn check_misfit(stair: Stair, flight: Int, lines: [Str]) -> Text {
   "too long"
 }
 
-fn check_no_count(stair: Stair, flight: Int, reason: Str, near_misses: [Str]) -> Text {
+fn check_no_count(
+  stair: Stair,
+  flight: Int,
+  reason: Str,
+  near_misses: [Str],
+  edit quoted: List<Quoted>,
+) -> Text {
   foot = stair.levels[flight]
   head = stair.levels[flight + 1]
   climb = head.height + head.finish - foot.height - foot.finish
@@ -158,11 +167,8 @@ fn check_no_count(stair: Stair, flight: Int, reason: Str, near_misses: [Str]) ->
   }
 
   (lowest, highest) = full_model.comfortable(stair) else panic("the limits allow a rise")
-  expect shows_range(
-    blanks(reason, "has no whole count of steps with a rise of _.")[0],
-    lowest,
-    highest,
-  )
+  limits = blanks(reason, "has no whole count of steps with a rise of _.")[0]
+  quoted += range_ends(limits, lowest, highest)
 
   // It shows the last count whose steps are too high, if there is one, and the first that's too
   // low.
@@ -176,7 +182,7 @@ fn check_no_count(stair: Stair, flight: Int, reason: Str, near_misses: [Str]) ->
     count = too_many + 1 - near_misses.size + index
     low = Rise { parts: climb - foot.max_packing, scale: count }
     high = Rise { parts: climb + head.max_packing, scale: count }
-    expect shows_range(blanks(line, "  {steps_text(count)}: _")[0], low, high)
+    quoted += range_ends(blanks(line, "  {steps_text(count)}: _")[0], low, high)
     expect count == too_many or highest.is_below(low)
   }
 
@@ -195,7 +201,7 @@ fn lowest_group(stair: Stair) -> List<Int> {
   group
 }
 
-fn check_disagreement(stair: Stair, blocks: [Str]) -> List<Text> {
+fn check_disagreement(stair: Stair, blocks: [Str], edit quoted: List<Quoted>) -> List<Text> {
   [headline, "On its own, each could have:", listing, verdict] = blocks else panic("{blocks}")
   named = lowest_group(stair)
   names = named.map(flight => "'{stair.flights[flight].name}'")
@@ -206,7 +212,8 @@ fn check_disagreement(stair: Stair, blocks: [Str]) -> List<Text> {
     for index, way in full_model.ways(stair, flight, flight) {
       row = rows.remove(0)
       expect row[0] == if index == 0 { stair.flights[flight].name } else { "" }
-      expect row[1] == "{way.counts[0]}" and shows_range(row[2], way.low, way.high)
+      expect row[1] == "{way.counts[0]}"
+      quoted += range_ends(row[2], way.low, way.high)
     }
   }
 
@@ -227,10 +234,24 @@ fn check_disagreement(stair: Stair, blocks: [Str]) -> List<Text> {
   ]
 }
 
-// Types a drawn stair into the real main, checks all of its message, and returns what kind it was.
-fn check_failure(seed: u64) -> List<Text> {
-  var rng = random.new(seed)
-  stair = drawn.stair([0.05, 0.2][rng.below(2)], edit rng)
+fn check_misfits(
+  stair: Stair,
+  failing: [Int],
+  blocks: [Str],
+  edit quoted: List<Quoted>,
+) -> List<Text> {
+  ["no layout works.", listing] = blocks else panic("{blocks}")
+  marked = listing.replace("\nFlight", "\n\nFlight")
+  reasons = marked.split_text("\n\n")
+  expect reasons.size == failing.size
+  List.filled_by(
+    failing.size,
+    index => check_misfit(stair, failing[index], reasons[index].lines(), edit quoted),
+  )
+}
+
+// Types a stair into the real main, checks all of its message, and returns what kind it was.
+fn check_message(stair: Stair, edit rng: Rng) -> List<Text> {
   flights = List.filled_by(stair.flights.size, flight => flight)
   run = run_command("", input: typist.file(stair, edit rng))
   if full_model.can_build(stair, flights) {
@@ -247,13 +268,27 @@ fn check_failure(seed: u64) -> List<Text> {
 
   blocks = message.split_text("\n\n")
   failing = flights.filter(flight => not full_model.can_build(stair, [flight]))
-  if failing.is_empty() { return check_disagreement(stair, blocks) }
+  var quoted = List<Quoted>()
+  kinds = if failing.is_empty() {
+    check_disagreement(stair, blocks, edit quoted)
+  } else {
+    check_misfits(stair, failing, blocks, edit quoted)
+  }
 
-  ["no layout works.", listing] = blocks else panic("{blocks}")
-  marked = listing.replace("\nFlight", "\n\nFlight")
-  reasons = marked.split_text("\n\n")
-  expect reasons.size == failing.size
-  List.filled_by(failing.size, index => check_misfit(stair, failing[index], reasons[index].lines()))
+  places = paper.check_rises(quoted)
+  kinds + ["{places} places, {if failing.is_empty() { "together" } else { "alone" }}"]
+}
+
+fn check_failure(seed: u64) -> List<Text> {
+  var rng = random.new(seed)
+  stair = drawn.stair([0.05, 0.2][rng.below(2)], edit rng)
+  check_message(stair, edit rng)
+}
+
+fn check_close_failure(seed: u64) -> List<Text> {
+  var rng = random.new(seed)
+  stair = drawn.close_stair(edit rng)
+  check_message(stair, edit rng)
 }
 
 test "every name, count and range in a failure is true of the stair" (seed: u64) with scenarios {
@@ -268,5 +303,20 @@ test "the drawn stairs reach each kind of failure" with scenarios {
     for kind in reasons { expect seen.has(kind) }
     groups = ["no common rise", "packing", "2 flights with a gap", "4 flights with a gap"]
     for kind in groups { expect seen.has(kind) }
+  })
+}
+
+test "close rises look different, in their true order, with the fewest places" (seed: u64)
+    with scenarios {
+  scenarios.run(main.main, autostart: false, () => { _ = check_close_failure(seed) })
+}
+
+test "the close stairs reach each count of places" with scenarios {
+  scenarios.run(main.main, autostart: false, () => {
+    var seen = Set<Text>()
+    for seed in 0..500 { seen.extend(check_close_failure(u64(seed))) }
+    for places in 3..=6 {
+      expect seen.has("{places} places, alone") and seen.has("{places} places, together")
+    }
   })
 }

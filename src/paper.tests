@@ -53,11 +53,67 @@ pub fn shows(cell: Str, parts: Int, scale: Int) -> Bool {
     and (printed.slack == 0) == (parts % scale == 0)
 }
 
-pub fn shows_range(cell: Str, low: Rise, high: Rise) -> Bool {
+// A rise as it was printed, and what it really is.
+pub data Quoted { cell: Text, rise: Rise }
+
+// The one or two rises in a cell that should give this range.
+pub fn range_ends(cell: Str, low: Rise, high: Rise) -> List<Quoted> {
   if not low.is_below(high) {
-    return shows(blanks(cell, "only _")[0], low.parts, low.scale)
+    return [Quoted { cell: blanks(cell, "only _")[0], rise: low }]
   }
 
   ends = blanks(cell, "_ to _")
-  shows(ends[0], low.parts, low.scale) and shows(ends[1], high.parts, high.scale)
+  [Quoted { cell: ends[0], rise: low }, Quoted { cell: ends[1], rise: high }]
+}
+
+pub fn shows_range(cell: Str, low: Rise, high: Rise) -> Bool {
+  range_ends(cell, low, high).all(end => shows(end.cell, end.rise.parts, end.rise.scale))
+}
+
+// Checks all of the rises in one failure, and returns the places that they need.
+pub fn check_rises(quoted: [Quoted]) -> Int {
+  // As the builder reads them, they're in their true order, and equal only if they really are.
+  for a in quoted {
+    for b in quoted {
+      first = read_rise(a.cell)
+      second = read_rise(b.cell)
+      expect a.rise.is_below(b.rise) == (first.above * second.below < second.above * first.below)
+    }
+  }
+
+  var places = 3
+  while quoted.any(a => quoted.any(b => are_confused(a.rise, b.rise, places))) { places += 1 }
+
+  for Quoted { cell, rise } in quoted {
+    expect not (cell.has('.') and cell.ends_with("0"))
+    if rise.parts % rise.scale == 0 {
+      expect exact(cell) * rise.scale == rise.parts
+    } else {
+      read = read_rise(cell)
+      expect cell.starts_with("~") and not cell.has('/')
+      expect read.above * 10.pow(places) == digits(rise, places) * 8000 * read.below
+    }
+  }
+
+  places
+}
+
+fn read_rise(cell: Str) -> numerals.Exact {
+  numerals.read(cell.trim_prefix("~")) else panic("'{cell}' isn't a number")
+}
+
+fn are_confused(a: Rise, b: Rise, places: Int) -> Bool {
+  a.is_below(b) and digits(a, places) == digits(b, places)
+}
+
+// The digits of a rise to this many places, by long division. A half rounds up.
+fn digits(rise: Rise, places: Int) -> i128 {
+  divisor = rise.scale * 8000
+  var found = i128(rise.parts.floor_div(divisor)), remainder = rise.parts.floor_mod(divisor)
+  for _ in 0..places {
+    found = found * 10 + remainder * 10 / divisor
+    remainder = remainder * 10 % divisor
+  }
+
+  if 2 * remainder >= divisor { found + 1 } else { found }
 }
