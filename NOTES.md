@@ -1,7 +1,7 @@
 # Notes
 
 ## Open questions about the spec
-- **Are three decimal places enough in a failure?** Taken as yes. Rises that differ by less can look the same: 11 steps in 77 5/8 in and 12 in 84 11/16 both show as ~7.057, above "They have no rise in common". The alternative is to print exact fractions there.
+None.
 
 ## Rules that must always hold
 1. Every step of my stair is the same height, and the steps and finishes add up exactly to each finished floor height.
@@ -11,6 +11,7 @@
 5. When nothing works, I'm told which flights disagree, and no flight is named that isn't part of the trouble.
 6. My measurements are used exactly as I typed them, or refused.
 7. No tread's structure is ever below the finished floor or landing that its flight starts from, before the marks are rounded.
+8. In a failure, two rises that differ never look the same, and the greater never looks the smaller.
 
 ## Other rules
 - The comfort limits are the rise, the going, the stride and the steps in a flight.
@@ -23,6 +24,7 @@
 - The going is the middle of those that suit the rise, or less if a flight is short of space. It's rounded down to a graduation, but never below the limits.
 - A mark that's midway between two graduations goes to the higher one.
 - A failure names every flight that fails on its own. If there's none, it names one group that disagrees, favouring the lower flights. There may be another group, which shows once that one is mended.
+- A failure rounds its rises to the fewest places, three at least, at which no two different ones in the message round to the same number. Those that are printed exactly count too, and so do the limits where they're shown. A half rounds up, and zeros at the end are dropped. A stair that has a layout always gets three places.
 - The length that a flight is said to need is rounded up to a graduation.
 - A number has to be a whole count of 1/8000 of the unit, which covers thousandths and sixty-fourths, and no further from 0 than 1,000,000. A fraction has to be less than 1, so that 71/4 isn't taken when 7 1/4 was meant.
 - A line ends with LF or CR LF. One with any other line break inside it, such as a lone CR, is refused.

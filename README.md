@@ -95,6 +95,8 @@ Top         8  179.375 to 181.875
 They have no rise in common.
 ```
 
+A `~` marks a rise that's rounded. If two rises in the message would round to the same three places, all the rounded ones get as many more as it takes to tell them apart, as in ~7.0568 and ~7.0573.
+
 It exits with 0 if there's a layout, 1 if there's none, 2 for a mistake in the input or the options, and 3 if it couldn't finish. Pitch and headroom aren't checked, and it knows no building code.
 
 ## What's proved, and what's tested
@@ -113,11 +115,12 @@ These are proved of a failure. src/agreement.stet says what it means for flights
 - Otherwise, if any flights fail on their own, just those are named, each with a true reason. The counts of steps that it's said to need are exactly those that climb it comfortably. The length that it's said to need is the least that would do, before that's rounded up to a graduation.
 - Otherwise two or more flights are named. They can't be built with one step height, and could be if any one of them were left out.
 - The test behind "no rise in common" is true just when the named flights couldn't share a rise even with landings of their own.
+- Of the rises that the places are chosen for, the greater of two always gets the greater number, whether both are rounded or one is exact. No fewer places, from three up, would round them all apart. Gathering a message's rises and writing their digits are only tested.
 
 These are only tested:
 - **Reading the file.** Drawn stairs, typed in many ways, are read back exactly. After a slip of the keys, a file is either refused or matches a second, simple reader. With unusual line endings, it's either refused or read as it looks. With finishes drawn around the lowest rise, it's refused just when a flight's is thicker. Numbers are also compared with that reader, on every text of up to six characters made from `018./-` and a space.
 - **The printed tables.** The command is run on hundreds of drawn stairs, of up to 8 flights of up to 18 steps, and its tables are read back. They have to add up, keep to the limits, and match the layout that was asked for, as a separate slow solver finds it.
-- **The printed failures.** Every name, count, range and verdict is read back in the same way, from drawn stairs of that size.
+- **The printed failures.** Every name, count, range and verdict is read back in the same way, from drawn stairs of that size, some with rises a hair apart. The rises have to read in their true order, and match long division to the fewest places.
 - **The choices among what's workable:** which rise, going and packing a layout gets, and which group is named if several disagree. These are compared with the slow solver.
 - The exit codes, and stopping when there are too many counts of steps to try. A flight that fails on its own is named even then.
 

@@ -1,7 +1,8 @@
 // Words the reason why a stair has no layout.
 import unicode
 import ./conflicts { Conflict, Misfit }
-import ./fraction { Positive }
+import ./fraction { Interval, Positive }
+import ./rounding
 import ./search
 import ./stairs { Stair }
 
@@ -9,22 +10,37 @@ pub fn explain(stair: Stair, conflict: Conflict) -> Text {
   match conflict {
     :limits => "no layout works: no rise and going within your limits make up the stride."
     :misfits(misfits) => {
-      reasons = misfits.map(misfit => explain_misfit(stair, misfit))
+      places = places_for(misfits.flat_map(misfit => ranges_shown(stair, misfit)))
+      reasons = misfits.map(misfit => explain_misfit(stair, misfit, places))
       "no layout works.\n\n{reasons.join("\n")}"
     }
     :disagreement(flights) => explain_disagreement(stair, flights)
   }
 }
 
-fn explain_misfit(stair: Stair, misfit: Misfit) -> Text {
+// One count of places serves a whole message, so this needs every range of rise that's in it.
+fn places_for(ranges: [Interval]) -> Size {
+  rounding.places_for(ranges.flat_map(range => [range.low, range.high]))
+}
+
+// The ranges of rise that `explain_misfit` prints.
+fn ranges_shown(stair: Stair, misfit: Misfit) -> List<Interval> {
+  :between_counts(too_many) = misfit.reason else return []
+  near_misses(stair, misfit.flight, too_many).map(miss => miss.rises)
+    + [search.comfortable_rises(stair.limits)]
+}
+
+fn explain_misfit(stair: Stair, misfit: Misfit, places: Size) -> Text {
   flight = stair.flights[misfit.flight]
   ruler = stair.ruler
   reason: Text = match misfit.reason {
     :no_climb => "has nothing to climb once the finishes are laid."
     :between_counts(too_many) => {
-      var text = "has no whole count of steps with a rise of {ruler.show_interval(search.comfortable_rises(stair.limits))}."
-      for count in max(too_many - 1, 1)..=too_many {
-        text.add("\n  {near_miss(stair, misfit.flight, count)}")
+      comfortable = ruler.show_interval(search.comfortable_rises(stair.limits), places)
+      var text = "has no whole count of steps with a rise of {comfortable}."
+      for miss in near_misses(stair, misfit.flight, too_many) {
+        steps = miss.count.with_noun("step", "steps")
+        text.add("\n  {steps}: {ruler.show_interval(miss.rises, places)}")
       }
 
       text
@@ -43,9 +59,14 @@ fn explain_misfit(stair: Stair, misfit: Misfit) -> Text {
   "Flight '{flight.name}' {reason}"
 }
 
-fn near_miss(stair: Stair, flight: Size, count: Positive) -> Text {
-  rises = search.rises_between(stair.levels[flight], stair.levels[flight + 1], count)
-  "{count.with_noun("step", "steps")}: {stair.ruler.show_interval(rises)}"
+data NearMiss { count: Positive, rises: Interval }
+
+fn near_misses(stair: Stair, flight: Size, too_many: Positive) -> List<NearMiss> {
+  counts: List<Positive> = if too_many == 1 { [1] } else { [too_many - 1, too_many] }
+  counts.map(count => NearMiss {
+    count,
+    rises: search.rises_between(stair.levels[flight], stair.levels[flight + 1], count),
+  })
 }
 
 fn count_range(fewest: Int, most: Int) -> Text {
@@ -53,12 +74,13 @@ fn count_range(fewest: Int, most: Int) -> Text {
 }
 
 fn explain_disagreement(stair: Stair, flights: [Int]) -> Text {
-  separate = flights.map(flight => stair.section(flight, flight))
+  separate = flights.map(flight => search.plans(stair.section(flight, flight)))
+  places = places_for(separate.flat_map(plans => plans.map(plan => plan.rises)))
   var rows: List<List<Text>> = [["Flight", "Steps", "Range of rise"]]
-  for alone in separate {
-    for index, plan in search.plans(alone) {
-      name = if index == 0 { alone.flights[0].name } else { "" }
-      rows.push([name, "{plan.steps_in(0)}", stair.ruler.show_interval(plan.rises)])
+  for position, plans in take separate {
+    for index, plan in plans {
+      name = if index == 0 { stair.flights[flights[position]].name } else { "" }
+      rows.push([name, "{plan.steps_in(0)}", stair.ruler.show_interval(plan.rises, places)])
     }
   }
 

@@ -6,7 +6,9 @@ import ./stairs { Stair }
 // `parts / scale` ticks.
 pub data Rise { parts: Int, scale: Int }
 
-pub fn Rise.is_below(self, other: Rise) -> Bool { @parts * other.scale < other.parts * @scale }
+pub fn Rise.is_below(self, other: Rise) -> Bool {
+  i128(@parts) * other.scale < i128(other.parts) * @scale
+}
 
 // The step heights within the limits on the rise at which some limit is just met, lowest first.
 pub fn edges(stair: Stair) -> List<Rise> {

@@ -1,5 +1,6 @@
 // Reads and prints lengths. A length is held as a whole number of ticks.
 import ./fraction { Fraction, Interval }
+import ./rounding { usual_places }
 
 // Both a thousandth and a sixty-fourth are a whole number of ticks.
 pub const ticks_per_unit = 8000
@@ -80,15 +81,20 @@ pub fn Ruler.show(self, ticks: Int) -> Text {
   decimal(ticks)
 }
 
-// Prints what falls between two ticks to three places, with a ~ to show that it's rounded.
-pub fn Ruler.show_fraction(self, ticks: Fraction) -> Text {
+// Prints what falls between two ticks to this many places, with a ~ to show that it's rounded.
+pub fn Ruler.show_fraction(self, ticks: Fraction, places: Size = usual_places) -> Text {
   if ticks.numerator % ticks.denominator == 0 { return @show(ticks.numerator / ticks.denominator) }
-  "~{decimal(ticks.round_to(ticks_per_unit / 1000))}"
+
+  rounded = rounding.round(ticks, places)
+  sign = if rounded < 0 { "-" } else { "" }
+  whole = rounded.abs() / 10.pow(places)
+  remainder = Int(rounded.abs() % 10.pow(places))
+  "~{sign}{whole}.{remainder.zero_pad(places)}".without_trailing_zeros()
 }
 
-pub fn Ruler.show_interval(self, ticks: Interval) -> Text {
-  if ticks.high.is_at_most(ticks.low) { return "only {@show_fraction(ticks.low)}" }
-  "{@show_fraction(ticks.low)} to {@show_fraction(ticks.high)}"
+pub fn Ruler.show_interval(self, ticks: Interval, places: Size = usual_places) -> Text {
+  if ticks.high.is_at_most(ticks.low) { return "only {@show_fraction(ticks.low, places)}" }
+  "{@show_fraction(ticks.low, places)} to {@show_fraction(ticks.high, places)}"
 }
 
 type Millionths = Decimal(6)

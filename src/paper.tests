@@ -75,9 +75,7 @@ pub fn check_rises(quoted: [Quoted]) -> Int {
   // As the builder reads them, they're in their true order, and equal only if they really are.
   for a in quoted {
     for b in quoted {
-      first = read_rise(a.cell)
-      second = read_rise(b.cell)
-      expect a.rise.is_below(b.rise) == (first.above * second.below < second.above * first.below)
+      expect a.rise.is_below(b.rise) == (read_rise(a.cell) < read_rise(b.cell))
     }
   }
 
@@ -89,17 +87,19 @@ pub fn check_rises(quoted: [Quoted]) -> Int {
     if rise.parts % rise.scale == 0 {
       expect exact(cell) * rise.scale == rise.parts
     } else {
-      read = read_rise(cell)
       expect cell.starts_with("~") and not cell.has('/')
-      expect read.above * 10.pow(places) == digits(rise, places) * 8000 * read.below
+      expect read_rise(cell) == digits(rise, places) * 8000 * 10.pow(18 - places)
     }
   }
 
   places
 }
 
-fn read_rise(cell: Str) -> numerals.Exact {
-  numerals.read(cell.trim_prefix("~")) else panic("'{cell}' isn't a number")
+// In ticks, to 18 places.
+fn read_rise(cell: Str) -> i128 {
+  read = numerals.read(cell.trim_prefix("~")) else panic("'{cell}' isn't a number")
+  expect 10.pow(18) % read.below == 0
+  read.above * (10.pow(18) / read.below)
 }
 
 fn are_confused(a: Rise, b: Rise, places: Int) -> Bool {

@@ -36,6 +36,9 @@ long_flights 400000.001 | "$PROGRAM" 2> err || code=$?
 [ "$code" = 1 ]
 grep -q "flights 'F' and 'G' disagree" err
 
+# No two of its 399,601 rises look the same.
+[ "$(awk '/ only / { print $NF }' err | tr -d '~' | sort -u | wc -l)" -eq 399601 ]
+
 # Every number is at an end of its range.
 cat > extreme <<END
 rise 1 to 1000000
