@@ -44,6 +44,8 @@ fn climb(stair: Stair, flight: Size, below: [Plan]) -> List<Plan> {
   var found = List<Plan>()
   for index, plan in below {
     invariant if are_in_order(below) { are_in_order(found) and all_precede(found, below, index) }
+
+    // Every count has been tried above each plan that's done.
     invariant every done in below[..index] {
       every count: Int { is_tried(stair, done, count, found) }
     }

@@ -78,8 +78,10 @@ proof fn ends_decide_the_count(stair: Stair, flight: Size, comfortable: Interval
   spec exact = Fraction { numerator: least_climb(stair, flight), denominator: count }
   if not is_short and not is_over {
     if exact.is_at_most(low) {
+      // The lowest comfortable rise already climbs far enough.
       prove climbs(stair, flight, count, low)
     } else {
+      // Otherwise the rise that just makes the climb is comfortable.
       prove comfortable.has(exact)
       prove climbs(stair, flight, count, exact)
     }
