@@ -12,6 +12,9 @@ None.
 6. My measurements are used exactly as I typed them, or refused.
 7. No tread's structure is ever below the finished floor or landing that its flight starts from, before the marks are rounded.
 8. In a failure, two rises that differ never look the same, and the greater never looks the smaller.
+9. Every remedy, typed into my file as printed, gives a layout.
+10. No amount in a remedy could be one graduation less.
+11. If a change of one of the six kinds would work, I'm offered a remedy of that kind.
 
 ## Other rules
 - The comfort limits are the rise, the going, the stride and the steps in a flight.
@@ -33,3 +36,9 @@ None.
 - A flight's last step is a level and not a tread, so rule 7 doesn't cover it. Under a thick finish, a level's structure can be below the finished floor before it.
 - Inches are printed as fractions when the graduation and the length are both whole sixty-fourths, and otherwise as decimals.
 - A stair with very loose landings may stop with exit code 3, when the search needs more than 2 GiB. That takes millions of ways to count the steps, as from a dozen landings that can each be packed by three steps. Rules 3 and 5 then give way: no layout is listed, and flights that only disagree with each other aren't named. A flight that fails on its own still is.
+- For landings that are packed together, the least amount is found that works when each is allowed it. Then each landing, from the bottom up, has its amount reduced to the least that still works. If they may be cut too, each has its cut reduced and then its extra packing, before the next landing's turn. No landing ends up with both.
+- A landing that can't take the whole of that amount is allowed as many graduations as it can. That goes for the limit of 1,000,000 on `pack`, as well as for the level beneath.
+- The tenth that a limit may move is a tenth of the end that moves. No remedy takes a number past 1,000,000, or the lowest rise under 1 or under a flight's finish.
+- A remedy repeats an earlier one if it changes the same things by the same amounts. Rule 11 is then met by the earlier one.
+- Landings may share a name, and a remedy then tells them apart only by the heights in its lines.
+- With `--remedies`, the reason for the failure is printed first, without `Try --remedies.` If the search for remedies needs more than 2 GiB, as it does when a mended stair has millions of layouts, a line that says so follows, and the exit code is 3. Rule 11 then gives way. The search has no limit on its time.
