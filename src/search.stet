@@ -161,7 +161,12 @@ pub fn rises_between(lower: Level, upper: Level, count: Positive) -> Interval {
 
 // Narrows `rises` to those at which the flight fits its space, since a lower step needs a longer
 // going to make up the stride. Returns none if even the shortest going is too long.
-fn rises_with_room(limits: Limits, flight: Flight, count: Positive, rises: Interval) -> Interval? {
+pub fn rises_with_room(
+  limits: Limits,
+  flight: Flight,
+  count: Positive,
+  rises: Interval,
+) -> Interval? {
   claim every rise: Fraction {
     (result is some(narrowed) and narrowed.has(rise))
       == (rises.has(rise) and has_room(limits, flight, count, rise))

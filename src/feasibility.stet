@@ -1,0 +1,111 @@
+// Decides whether a stair has a layout, without listing its layouts.
+//
+// `search` keeps each count of steps apart, so every loose landing multiplies its work, and looking
+// for a remedy loosens them all. Here one height is fixed, the datum, and each level has to be a
+// whole number of steps from it. How a level was reached then makes no difference to the flights
+// above, so the ways that reach it in as many steps can be merged.
+import ./fraction { Fraction, Interval }
+import ./search
+import ./stairs { Level, Stair }
+
+// A level can be reached `steps` above the datum, or below it if that's negative, at these rises.
+data Foothold { steps: Int, rises: Interval }
+
+pub fn has_layout(stair: Stair) -> Bool {
+  // Any layout can be lowered until some level has no packing, so those are the heights to try.
+  if stair.levels.first_where(level => level.max_packing == 0) is some(fixed) {
+    return has_layout_through(stair, fixed.lowest())
+  }
+
+  stair.levels.any(level => has_layout_through(stair, level.lowest()))
+}
+
+fn has_layout_through(stair: Stair, datum: Int) -> Bool {
+  rises = search.comfortable_rises(stair.limits)
+  if rises.is_empty() { return false }
+
+  var reached = footholds_on(stair.levels[0], datum, rises)
+  for flight in 0..stair.flights.size {
+    if reached.is_empty() { return false }
+    reached = merge(reached.flat_map(foot => climb(stair, datum, flight, foot)))
+  }
+
+  not reached.is_empty()
+}
+
+fn footholds_on(level: Level, datum: Int, rises: Interval) -> List<Foothold> {
+  (fewest, most) = steps_to_try(level, datum, rises)
+  var found = List<Foothold>()
+  for steps in fewest..most + 1 {
+    if foothold_at(level, datum, steps, rises) is some(foothold) { found.push(foothold) }
+  }
+
+  found
+}
+
+// The footholds at the head of a flight that can be reached from this one at its foot.
+fn climb(stair: Stair, datum: Int, flight: Size, foot: Foothold) -> List<Foothold> {
+  limits = stair.limits
+  head = stair.levels[flight + 1]
+  (lowest, highest) = steps_to_try(head, datum, foot.rises)
+  fewest = max(limits.steps.least, lowest - foot.steps)
+  most = min(limits.steps.most, highest - foot.steps)
+  var found = List<Foothold>()
+  for count in fewest..most + 1 {
+    // More steps would need more room still.
+    rises = search.rises_with_room(limits, stair.flights[flight], count, foot.rises) else break
+    if foothold_at(head, datum, foot.steps + count, rises) is some(next) { found.push(next) }
+  }
+
+  found
+}
+
+// The fewest and the most steps that a level could be above the datum, at any of these rises.
+fn steps_to_try(level: Level, datum: Int, rises: Interval) -> (Int, Int) {
+  least = level.lowest() - datum
+  most = level.highest() - datum
+  for_fewest = if least >= 0 { rises.high } else { rises.low }
+  for_most = if most >= 0 { rises.low } else { rises.high }
+  (
+    (least * for_fewest.denominator).ceil_div(for_fewest.numerator),
+    (most * for_most.denominator).floor_div(for_most.numerator),
+  )
+}
+
+// Narrows `rises` to those at which this many steps from the datum end on the level.
+fn foothold_at(level: Level, datum: Int, steps: Int, rises: Interval) -> Foothold? {
+  least = level.lowest() - datum
+  most = level.highest() - datum
+  narrowed = if steps > 0 {
+    rises.intersection(Interval.dividing(least, most, steps))
+  } else if steps < 0 {
+    rises.intersection(Interval.dividing(-most, -least, -steps))
+  } else if least <= 0 <= most {
+    rises
+  } else {
+    return none
+  }
+
+  if narrowed.is_empty() { none } else { Foothold { steps, rises: narrowed } }
+}
+
+// Joins the footholds that have the same steps and whose rises overlap.
+fn merge(take footholds: List<Foothold>) -> List<Foothold> {
+  footholds.sort_with((a, b) => is_before(a, b))
+
+  var merged = List<Foothold>()
+  for next in footholds {
+    if merged.last() is some(last) and last.steps == next.steps and last.rises.has(next.rises.low) {
+      if last.rises.has(next.rises.high) { continue }
+      merged[merged.size - 1].rises.high = next.rises.high
+    } else {
+      merged.push(next)
+    }
+  }
+
+  merged
+}
+
+fn is_before(a: Foothold, b: Foothold) -> Bool {
+  if a.steps == b.steps { not b.rises.low.is_at_most(a.rises.low) } else { a.steps < b.steps }
+}
