@@ -6,7 +6,7 @@ import ./rounding { usual_places }
 pub const ticks_per_unit = 8000
 
 // A kilometre, in millimetres. It keeps a length times a count of steps well inside an Int.
-const max_ticks = 1_000_000 * ticks_per_unit
+pub const max_ticks = 1_000_000 * ticks_per_unit
 
 // Measured from the baseline, so it's negative below it.
 pub type Height = Int where -max_ticks <= it <= max_ticks

@@ -14,8 +14,12 @@ pub data Limits {
   steps: Bounds,    // the number of rises in a flight
 }
 
+// A file can only give a Length. The search for a remedy tries a landing with room to move both
+// ways, which can take twice that.
+pub type Packing = Int where 0 <= it <= 2 * lengths.max_ticks
+
 // A floor or a landing. Packing goes on the bare structure, and the finish goes on the packing.
-pub data Level { name: Text, height: Height, max_packing: Length, finish: Length }
+pub data Level { name: Text, height: Height, max_packing: Packing, finish: Length }
 
 // The finished height with no packing.
 pub fn Level.lowest(self) -> Int { @height + @finish }

@@ -1,6 +1,5 @@
 // Types a stair out as a file, in any of the ways that README.md allows.
 import random { Rng }
-import ./lengths { Length }
 import ./stairs { Bounds, Stair }
 
 pub fn file(stair: Stair, edit rng: Rng) -> Text {
@@ -9,7 +8,7 @@ pub fn file(stair: Stair, edit rng: Rng) -> Text {
     extras = [("pack", level.max_packing), ("finish", level.finish)]
     lines.push(entry("level", level.name, ("height", level.height), extras, edit rng))
     if stair.flights.get(index) is some(flight) {
-      finish = [("finish", flight.finish)]
+      finish = [("finish", Int(flight.finish))]
       lines.push(entry("flight", flight.name, ("length", flight.length), finish, edit rng))
     }
   }
@@ -52,7 +51,7 @@ fn entry(
   keyword: Str,
   name: Str,
   required: (Str, Int),
-  extras: [(Str, Length)],
+  extras: [(Str, Int)],
   edit rng: Rng,
 ) -> Text {
   var fields: List<Text> = ["{required.0} {number(required.1, edit rng)}"]
