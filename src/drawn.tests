@@ -60,6 +60,26 @@ pub fn stair(trouble: F64, edit rng: Rng) -> Stair {
   }
 }
 
+// It has up to four flights, and marks so coarse that every amount of a remedy can be tried.
+// Now and then a bound on the remedies is close at hand.
+pub fn coarse_stair(edit rng: Rng) -> Stair {
+  whole = stair(0.3, edit rng)
+  low = whole.section(0, min(whole.flights.size - 1, 3))
+  rise = low.limits.rise.least
+  var levels = copy low.levels, flights = copy low.flights
+  if rng.chance(0.2) { flights[0].finish = rise - rng.below(rise / 10) }
+  if rng.chance(0.2) {
+    // A level is barely above the one beneath it, and its finish makes up the height.
+    index = rng.between(1, flights.size)
+    height = min(levels[index].height, levels[index - 1].height + rng.between(1, rise / 4))
+    levels[index].finish += levels[index].height - height
+    levels[index].height = height
+  }
+
+  graduation = rise / one_of([12, 20, 40], edit rng)
+  Stair { ruler: Ruler { ..low.ruler, graduation }, limits: low.limits, levels, flights }
+}
+
 // Each flight is within a hair of one rise, and often so is a limit on the rise or the stride.
 pub fn close_stair(edit rng: Rng) -> Stair {
   unit = Unit.all[rng.below(2)]
