@@ -1,11 +1,13 @@
-// equal-steps [--layout N] [--list N] [FILE]
+// equal-steps [--layout N] [--list N] [--remedies] [FILE]
 import cli
 import io
 import tasks
+import ./advice
 import ./conflicts
 import ./explanation
 import ./fraction { Positive }
 import ./layouts
+import ./remedies
 import ./report
 import ./stair_file
 import ./stairs { Stair }
@@ -28,10 +30,15 @@ const max_memory = 2 << 30
 //   level Landing: height 1385, pack 15, finish 22
 //   flight Upper: length 1700, finish 25
 //   level Upstairs: height 2630, finish 12
+//
+// If there's no layout, --remedies lists the least changes that would give one: packing or cutting
+// landings, lengthening a flight or widening a limit. Each comes with the lines that would
+// replace yours. The exit code is still 1.
 data Options {
   file: cli.File?,
   layout: Positive = 1,  // which layout to mark out
   list: Size = 10,       // how many layouts to list
+  remedies: Bool,        // if there's no layout, say what to change
 }
 
 Options is cli.Cli { file as "FILE" }
@@ -63,38 +70,60 @@ fn answer(stair: Stair, number: Positive, max_rows: Size) -> Text {
   "{report.summary(stair, workable, max_rows)}\n{report.details(stair, chosen, number)}"
 }
 
-// Each landing that may be packed by more than a step multiplies the counts to try, so a short file
-// could otherwise take all of the machine's memory.
 fn answer_within(memory: Size, stair: Stair, number: Positive, max_rows: Size) -> Text {
-  limits = tasks.Limits { memory }
-  tasks.isolated(
-    limits: limits,
-    () => answer(stair, number, max_rows),
-  ) catch tasks.StopReport(stop) {
-    if stop.reason is not :memory { panic("the search was stopped: {stop}") }
-    fail Failure.unfinished(
-      "there are too many counts of steps to try: allow less packing, or narrow the rise"
+  within_memory(memory, () => answer(stair, number, max_rows)) else fail Failure.unfinished(
+    "there are too many counts of steps to try: allow less packing, or narrow the rise"
+  )
+}
+
+fn advice_within(memory: Size, stair: Stair) -> Text {
+  within_memory(memory, () => advice.advise(stair, remedies.find(stair)))
+    else fail Failure.unfinished(
+      "the search for remedies couldn't finish: there are too many counts of steps to try"
     )
+}
+
+// Each landing that may be packed by more than a step multiplies the counts to try, so a short file
+// could otherwise take all of the machine's memory. Returns none if the work needs more.
+fn within_memory(memory: Size, work: concurrent fn() -> Text fails Failure) -> Text? {
+  tasks.isolated(limits: tasks.Limits { memory }, work) catch tasks.StopReport(stop) {
+    if stop.reason is not :memory { panic("the search was stopped: {stop}") }
+    return none
   }
 }
 
-fn run(options: Options) {
-  output = answer_within(max_memory, read_stair(options.file), options.layout, options.list)
+fn print_output(output: Str) {
   io.with_stdout(print => print(output)) catch e {
     fail Failure.unfinished("the output is incomplete: {e}")
   }
 }
 
-fn main() -> u8 {
-  options = cli.read<Options>("equal-steps") catch e { return cli.report(e) }
-  run(options) catch failure {
-    match failure {
-      :no_layout(message) | :bad_input(message) | :unfinished(message) =>
-        io.print_error("equal-steps: {message}")
-    }
-
-    return exit_code(failure)
+// Prints the failure's message, and returns its exit code.
+fn complain(failure: Failure) -> u8 {
+  match failure {
+    :no_layout(message) | :bad_input(message) | :unfinished(message) =>
+      io.print_error("equal-steps: {message}")
   }
 
+  exit_code(failure)
+}
+
+fn run(options: Options) -> u8 {
+  stair = read_stair(options.file)
+  output = answer_within(max_memory, stair, options.layout, options.list) catch :no_layout(reason) {
+    if not options.remedies { fail Failure.no_layout(reason) }
+
+    // The reason comes first, so that it's given even if the search for remedies can't finish.
+    code = complain(:no_layout(reason))
+    print_output(advice_within(max_memory, stair))
+    return code
+  }
+
+  print_output(output)
   0
+}
+
+fn main() -> u8 {
+  options = cli.read<Options>("equal-steps") catch e { return cli.report(e) }
+  run(options) catch failure { complain(failure) }
 }

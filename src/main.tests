@@ -47,6 +47,26 @@ test "a stair that can't be built exits with 1, and names the flights" with scen
   })
 }
 
+test "--remedies changes no layout and no refusal" with scenarios {
+  with_tool(() => {
+    for args in ["house", "house --layout 2 --list 1", "house --layout 3", "x", ""] {
+      expect run_command("{args} --remedies") == run_command(args)
+    }
+
+    input = one_flight("height 0", "finish 0", "height 700")
+    expect run_command("--remedies", input: input) == run_command("", input: input)
+  })
+}
+
+test "--list and --layout don't affect remedies" with scenarios {
+  with_tool(() => {
+    input = one_flight("height 0", "finish 0", "height 1000")
+    plain = run_command("--remedies", input: input)
+    expect plain.exit_code == 1 and plain.stdout.contains("\n2. ")
+    expect run_command("--remedies --list 0 --layout 9", input: input) == plain
+  })
+}
+
 test "bad input exits with 2" with scenarios {
   with_tool(() => {
     expect run_command("x") == refusal(2, "\"x\": no such file or folder")
@@ -186,6 +206,15 @@ test "a search that's stopped doesn't say that there are layouts" {
   stair = with_loose_flights(samples.roomy_stair(["height 0", "height 320", "height 680"]))
   expect answer_within(1 << 22, stair, 1, 10) fails :unfinished(
     "there are too many counts of steps to try: allow less packing, or narrow the rise"
+  )
+}
+
+test "a search for remedies is stopped if a mended stair has more layouts than memory holds" {
+  sim.allow_panics(1)
+  stair =
+    with_loose_flights(samples.stair(samples.house_limits, ["height 0", "length 0", "height 340"]))
+  expect advice_within(1 << 22, stair) fails :unfinished(
+    "the search for remedies couldn't finish: there are too many counts of steps to try"
   )
 }
 

@@ -61,12 +61,13 @@ fn reduce(stair: Stair, amounts: Amounts, chosen: [Change]) -> Amounts? {
   capped(amounts, chosen, enough)
 }
 
-fn capped(take amounts: Amounts, chosen: [Change], cap: Size) -> Amounts {
+fn capped(amounts: Amounts, chosen: [Change], cap: Size) -> Amounts {
+  var less = copy amounts
   for change in chosen {
-    if edit amounts.get(change) is some(amount) { amount = min(amount, cap) }
+    if less.get(change) is some(amount) and amount > cap { less[change] = cap }
   }
 
-  amounts
+  less
 }
 
 fn works(stair: Stair, amounts: Amounts) -> Bool {

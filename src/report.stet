@@ -11,11 +11,10 @@ pub fn summary(stair: Stair, workable: [Layout], max_rows: Size) -> Text {
     ["Layout", "Steps", "Rise", "Going", "Thickest packing", "Range of rise"],
   ]
   for index, layout in workable.first_items(max_rows) {
-    counts = List.filled_by(stair.flights.size, flight => "{layout.plan.steps_in(flight)}")
     thickest = layout.packing.max() else panic("a stair has levels")
     rows.push([
       "{index + 1}",
-      counts.join(" + "),
+      step_counts(stair, layout),
       show(stair, layout, layout.rise),
       show(stair, layout, layout.going),
       show(stair, layout, thickest),
@@ -28,6 +27,11 @@ pub fn summary(stair: Stair, workable: [Layout], max_rows: Size) -> Text {
   left_out = workable.size - max_rows
   footer = if left_out > 0 { "and {left_out.with_commas()} more, which --list shows\n" } else { "" }
   "{heading}\n\n{listing}{footer}"
+}
+
+// The steps in each flight, as in 8 + 7.
+pub fn step_counts(stair: Stair, layout: Layout) -> Text {
+  List.filled_by(stair.flights.size, flight => "{layout.plan.steps_in(flight)}").join(" + ")
 }
 
 pub fn details(stair: Stair, layout: Layout, number: Int) -> Text {

@@ -41,3 +41,14 @@ fi
 expect_exit 0 "$PROGRAM" --help
 sed -n '/^units/,/^level Upstairs/p' out > from-help
 expect_exit 0 "$PROGRAM" from-help
+
+# Remedies are printed beside the reason, which is still given if they can't be written.
+expect_exit 1 "$PROGRAM" --remedies "$examples/twenty.stair"
+diff "$examples/twenty.out" out
+expect_text err 'no layout works'
+
+if [ -w /dev/full ]; then
+  expect_exit 3 sh -c '"$PROGRAM" --remedies > /dev/full' < "$examples/tower.stair"
+  expect_text err 'no layout works'
+  expect_text err 'the output is incomplete'
+fi
