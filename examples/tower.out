@@ -8,3 +8,4 @@ Top         8  179.375 to 181.875
             9  160 to ~161.667
 
 They have no rise in common.
+Try --remedies.

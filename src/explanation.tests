@@ -260,7 +260,8 @@ fn check_message(stair: Stair, edit rng: Rng) -> List<Text> {
   }
 
   expect run.exit_code == 1 and run.stdout == ""
-  message = blanks(run.stderr, "equal-steps: _")[0]
+  reason = run.stderr.strip_suffix("Try --remedies.\n") else panic("{run.stderr}")
+  message = blanks(reason, "equal-steps: _")[0]
   if full_model.comfortable(stair) is none {
     expect message == "no layout works: no rise and going within your limits make up the stride.\n"
     return ["limits"]

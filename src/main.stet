@@ -111,7 +111,7 @@ fn complain(failure: Failure) -> u8 {
 fn run(options: Options) -> u8 {
   stair = read_stair(options.file)
   output = answer_within(max_memory, stair, options.layout, options.list) catch :no_layout(reason) {
-    if not options.remedies { fail Failure.no_layout(reason) }
+    if not options.remedies { fail Failure.no_layout("{reason}\nTry --remedies.") }
 
     // The reason comes first, so that it's given even if the search for remedies can't finish.
     code = complain(:no_layout(reason))

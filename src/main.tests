@@ -47,6 +47,12 @@ test "a stair that can't be built exits with 1, and names the flights" with scen
   })
 }
 
+test "with --remedies, the reason is the same but for its last line" with scenarios {
+  with_tool(() => {
+    expect run_command("--remedies", input: tower).stderr + "Try --remedies.\n" == tower_output
+  })
+}
+
 test "--remedies changes no layout and no refusal" with scenarios {
   with_tool(() => {
     for args in ["house", "house --layout 2 --list 1", "house --layout 3", "x", ""] {
