@@ -1,6 +1,13 @@
 // These tests run the real main, with --remedies, on a simulated machine.
+import random
 import server/scenarios { run_command }
+import ./drawn
 import ./main
+import ./paper { blanks, exact }
+import ./remedy_model
+import ./stair_file
+import ./stairs { Bounds }
+import ./typist
 
 fn with_tool(scene: fn()) { scenarios.run(main.main, autostart: false, scene) }
 
@@ -123,4 +130,110 @@ test "a landing isn't cut down to the level beneath it" with scenarios {
     level Top: height 700
     """
   expect_advice(input, "No remedy found.")
+}
+
+// What a line of a file is about, such as "rise" or "level Turn".
+fn subject(line: Str) -> Text {
+  (before, after) = line.cut('#').0.cut(':')
+  words = before.words().list()
+  words.first_items(if after is none { 1 } else { words.size }).join(" ")
+}
+
+// Puts each new line in place of the one that's about the same thing.
+fn retyped(file: Str, new_lines: [Str]) -> Text {
+  var lines = file.lines().map(line => "{line}")
+  for line in new_lines {
+    index = lines.find_where(typed => subject(typed) == subject(line)) else panic("{line}")
+    lines[index] = "{line}"
+  }
+
+  lines.join("\n")
+}
+
+// Takes this many ticks of a remedy's action back. `action` is as printed, but for its amount.
+fn taken_back(typed: Stair, take mended: Stair, action: Str, ticks: Int) -> Stair {
+  for edit level in mended.levels {
+    if action == "cut '{level.name}' by" { level.height += ticks }
+    if action == "cut '{level.name}' by" or action == "pack '{level.name}'" {
+      level.max_packing -= ticks
+    }
+  }
+
+  var flights = copy mended.flights, limits = mended.limits
+  for edit flight in flights {
+    if action == "lengthen '{flight.name}' by" { flight.length -= ticks }
+  }
+
+  if action == "widen rise by" {
+    limits.rise = narrowed(typed.limits.rise, limits.rise, ticks)
+  }
+
+  if action == "widen going by" {
+    limits.going = narrowed(typed.limits.going, limits.going, ticks)
+  }
+
+  if action == "widen stride by" and typed.limits.stride is some(stride) {
+    limits.stride = limits.stride.map(wider => narrowed(stride, wider, ticks))
+  }
+
+  Stair { ..mended, flights, limits }
+}
+
+fn narrowed(typed: Bounds, wider: Bounds, ticks: Int) -> Bounds {
+  if wider.least < typed.least { return Bounds { ..wider, least: wider.least + ticks } }
+  Bounds { ..wider, most: wider.most - ticks }
+}
+
+// Follows one printed remedy as the builder would, and returns the verbs that it uses.
+fn follow(stair: Stair, file: Str, number: Int, remedy: [Str]) -> List<Text> {
+  [actions, steps] = blanks(remedy[0], "{number}. _; steps _") else panic("{remedy}")
+  expect remedy[1..].all(line => line.starts_with("  "))
+  new_file = retyped(file, remedy[1..])
+  run = run_command("--list 1", input: new_file)
+  expect run.exit_code == 0
+  expect run.stdout.lines()[3].starts_with("1       {steps}  ")
+
+  mended = stair_file.parse(new_file)
+  graduation = stair.ruler.graduation
+  var undone = mended, verbs = List<Text>()
+  for phrase in actions.split_text(", ") {
+    cut_at = if phrase.ends_with(" more") { phrase.find_last('\'') } else { phrase.find_last('y') }
+    end = (cut_at else panic("{phrase}")) + 1
+    amount = exact(phrase[end..].trim_suffix(" more").trim())
+    expect amount > 0 and amount % graduation == 0
+    expect not remedy_model.can_build(taken_back(stair, mended, phrase[..end], graduation))
+    undone = taken_back(stair, undone, phrase[..end], amount)
+    verbs.push("{phrase.cut(' ').0}")
+  }
+
+  // The lines change just what the words say, and each line changes something.
+  expect undone == stair and verbs.size == remedy.size - 1
+  verbs
+}
+
+fn follow_each_remedy(seed: u64) -> List<Text> {
+  var rng = random.new(seed)
+  stair = if rng.chance(0.8) { drawn.stair(0.15, edit rng) } else { drawn.close_stair(edit rng) }
+  file = typist.file(stair, edit rng)
+  run = run_command("--remedies", input: file)
+  expect run.exit_code == if remedy_model.can_build(stair) { 0 } else { 1 }
+  if run.exit_code == 0 or run.stdout == "No remedy found.\n" { return [] }
+
+  blocks = run.stdout.split_text("\n\n")
+  expect blocks[0] == "Any one of these would give a layout:" and blocks.size > 1
+  var verbs = List<Text>()
+  for number in 1..blocks.size { verbs += follow(stair, file, number, blocks[number].lines()) }
+  verbs
+}
+
+test "each remedy works when it's typed in, and wouldn't with less" (seed: u64) with scenarios {
+  with_tool(() => { _ = follow_each_remedy(seed) })
+}
+
+test "the drawn stairs reach each wording of a remedy" with scenarios {
+  with_tool(() => {
+    var seen = Set<Text>()
+    for seed in 0..150 { seen.extend(follow_each_remedy(u64(seed))) }
+    expect seen.keys().sorted() == ["cut", "lengthen", "pack", "widen"]
+  })
 }
