@@ -276,3 +276,24 @@ test "the work grows with the counts that suit, and not with all pairs of counts
 
   _ = quick_answer(samples.stair(limits, entries.map(entry => entry[..])))
 }
+
+test "the remedies for a tower of twenty flights are found quickly" (seed: u64) {
+  var rng = random.new(seed)
+  floor_packing = rng.below(2) * 10
+  var entries: List<Text> = ["height 0, pack {floor_packing}"], height = 0
+  for level in 1..=20 {
+    height += rng.between(1350, 1650)
+    packing = if level == 20 { floor_packing } else { rng.between(0, 60) }
+    entries += ["length {rng.between(2200, 3000)}", "height {height}, pack {packing}"]
+  }
+
+  stair = samples.stair(samples.house_limits, entries.map(entry => entry[..]))
+  output = tasks.isolated(
+    limits: tasks.Limits { cpu: :total(1s) },
+    () => advice_within(1 << 24, stair),
+  ) catch tasks.StopReport(stop) {
+    panic("{stop}")
+  }
+
+  expect output.contains("1. ")
+}

@@ -22,6 +22,11 @@ kilometre_stair 12 | "$PROGRAM" 2> err || code=$?
 [ "$code" = 1 ]
 grep -q "and 'Last' disagree" err
 
+code=0
+kilometre_stair 12 | "$PROGRAM" --remedies > out 2> err || code=$?
+[ "$code" = 1 ]
+grep -q '^  level L587: height 997895, pack 17, finish 0$' out
+
 # Prints two flights of up to 200,000 steps, with the top floor at $1.
 long_flights() {
   printf 'rise 1 to 1000\ngoing 1 to 300\nlevel A: height 0\nflight F: length 1000000\n'
@@ -38,6 +43,28 @@ grep -q "flights 'F' and 'G' disagree" err
 
 # No two of its 399,601 rises look the same.
 [ "$(awk '/ only / { print $NF }' err | tr -d '~' | sort -u | wc -l)" -eq 399601 ]
+
+code=0
+long_flights 400000.001 | "$PROGRAM" --remedies > out 2> err || code=$?
+[ "$code" = 1 ]
+grep -q "^1. pack 'B' 1 more; steps " out
+
+# Once its top flight is lengthened, this stair has more layouts than memory holds.
+loose_stair() {
+  printf 'rise 150 to 190\ngoing 230 to 300\nlevel L0: height 0\n'
+  for i in $(seq 1 20); do
+    printf 'flight F%d: length 9000\nlevel L%d: height %d, pack 570\n' "$i" "$i" $((i * 1700))
+  done
+  printf 'flight Next: length 9000\nlevel Turn: height 36000\n'
+  printf 'flight Last: length 0\nlevel Top: height 36340\n'
+}
+
+code=0
+loose_stair | "$PROGRAM" --remedies > out 2> err || code=$?
+[ "$code" = 3 ]
+[ ! -s out ]
+grep -q "Flight 'Last' needs a length of 230" err
+grep -q "the search for remedies couldn't finish" err
 
 # Every number is at an end of its range.
 cat > extreme <<END
@@ -59,8 +86,7 @@ sed '/^flight/s/finish 1000000/finish 1/' extreme | "$PROGRAM" > out
 grep -q '^11 workable layouts' out
 
 # The longest that a flight can need to be.
-code=0
-"$PROGRAM" 2> err <<END || code=$?
+cat > longest <<END
 rise 1 to 1.000125
 going 1000000 to 1000000
 steps 3999999 to 9223372036854775807
@@ -68,5 +94,12 @@ level Bottom: height -1000000
 flight Only: length 0
 level Top: height 1000000, pack 1000000, finish 1000000
 END
+code=0
+"$PROGRAM" longest 2> err || code=$?
 [ "$code" = 1 ]
 grep -q 'needs a length of 3999998000000 for 3999999 steps' err
+
+code=0
+"$PROGRAM" --remedies longest > out 2> err || code=$?
+[ "$code" = 1 ]
+[ "$(cat out)" = 'No remedy found.' ]
