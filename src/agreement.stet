@@ -12,6 +12,10 @@ pub spec fn can_build(stair: Stair, flights: [Int]) -> Bool {
   any rise: Fraction { can_build_at(stair, flights, rise) }
 }
 
+pub spec fn can_build_whole(stair: Stair) -> Bool {
+  can_build(stair, range_list(0, stair.flights.size))
+}
+
 // Neighbours have to agree on the packing of the landing between them too.
 pub spec fn can_build_at(stair: Stair, flights: [Int], rise: Fraction) -> Bool {
   opaque

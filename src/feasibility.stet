@@ -4,14 +4,21 @@
 // for a remedy loosens them all. Here one height is fixed, the datum, and each level has to be a
 // whole number of steps from it. How a level was reached then makes no difference to the flights
 // above, so the ways that reach it in as many steps can be merged.
+part proofs/feasibility
+
+import ./agreement { Attempt, can_build_whole }
 import ./fraction { Fraction, Interval }
 import ./search
 import ./stairs { Level, Stair }
 
 // A level can be reached `steps` above the datum, or below it if that's negative, at these rises.
-data Foothold { steps: Int, rises: Interval }
+data Foothold { steps: Int, rises: Interval } where not rises.is_empty()
 
 pub fn has_layout(stair: Stair) -> Bool {
+  claim result == can_build_whole(stair)
+
+  proof routes_decide(stair)
+
   // Any layout can be lowered until some level has no packing, so those are the heights to try.
   if stair.levels.first_where(level => level.max_packing == 0) is some(fixed) {
     return has_layout_through(stair, fixed.lowest())
@@ -21,22 +28,40 @@ pub fn has_layout(stair: Stair) -> Bool {
 }
 
 fn has_layout_through(stair: Stair, datum: Int) -> Bool {
+  claim result == has_route(stair, datum)
+
   rises = search.comfortable_rises(stair.limits)
   if rises.is_empty() { return false }
 
   var reached = footholds_on(stair.levels[0], datum, rises)
+  proof bottom_is_reached(stair, datum, reached)
   for flight in 0..stair.flights.size {
+    invariant are_all_footholds(stair, datum, flight, reached)
+
+    proof footholds_decide(stair, datum, flight, reached)
     if reached.is_empty() { return false }
-    reached = merge(reached.flat_map(foot => climb(stair, datum, flight, foot)))
+    above = merge(reached.flat_map(foot => climb(stair, datum, flight, foot)))
+    proof head_is_reached(stair, datum, flight, reached, above)
+    reached = above
   }
 
+  proof footholds_decide(stair, datum, stair.flights.size, reached)
   not reached.is_empty()
 }
 
 fn footholds_on(level: Level, datum: Int, rises: Interval) -> List<Foothold> {
+  claim every spot: Spot {
+    holds(result, spot) == (rises.has(spot.rise) and is_on(level, datum, spot))
+  }
+
   (fewest, most) = steps_to_try(level, datum, rises)
   var found = List<Foothold>()
   for steps in fewest..most + 1 {
+    invariant every spot: Spot {
+      holds(found, spot)
+        == (spot.steps < steps and rises.has(spot.rise) and is_on(level, datum, spot))
+    }
+
     if foothold_at(level, datum, steps, rises) is some(foothold) { found.push(foothold) }
   }
 
@@ -45,6 +70,11 @@ fn footholds_on(level: Level, datum: Int, rises: Interval) -> List<Foothold> {
 
 // The footholds at the head of a flight that can be reached from this one at its foot.
 fn climb(stair: Stair, datum: Int, flight: Size, foot: Foothold) -> List<Foothold> {
+  require flight < stair.flights.size
+  claim every spot: Spot {
+    holds(result, spot) == leads_to(stair, datum, flight, foot, spot)
+  }
+
   limits = stair.limits
   head = stair.levels[flight + 1]
   (lowest, highest) = steps_to_try(head, datum, foot.rises)
@@ -52,6 +82,11 @@ fn climb(stair: Stair, datum: Int, flight: Size, foot: Foothold) -> List<Foothol
   most = min(limits.steps.most, highest - foot.steps)
   var found = List<Foothold>()
   for count in fewest..most + 1 {
+    invariant every spot: Spot {
+      holds(found, spot)
+        == (spot.steps - foot.steps < count and leads_to(stair, datum, flight, foot, spot))
+    }
+
     // More steps would need more room still.
     rises = search.rises_with_room(limits, stair.flights[flight], count, foot.rises) else break
     if foothold_at(head, datum, foot.steps + count, rises) is some(next) { found.push(next) }
@@ -62,10 +97,25 @@ fn climb(stair: Stair, datum: Int, flight: Size, foot: Foothold) -> List<Foothol
 
 // The fewest and the most steps that a level could be above the datum, at any of these rises.
 fn steps_to_try(level: Level, datum: Int, rises: Interval) -> (Int, Int) {
+  require rises.low.numerator > 0 and rises.high.numerator > 0
+  claim every spot: Spot {
+    if rises.has(spot.rise) and is_on(level, datum, spot) { result.0 <= spot.steps <= result.1 }
+  }
+
   least = level.lowest() - datum
   most = level.highest() - datum
   for_fewest = if least >= 0 { rises.high } else { rises.low }
   for_most = if most >= 0 { rises.low } else { rises.high }
+  prove every spot: Spot {
+    if rises.has(spot.rise) and is_on(level, datum, spot) {
+      least * for_fewest.denominator <= spot.steps * for_fewest.numerator
+        and spot.steps * for_most.numerator <= most * for_most.denominator
+    }
+  } by {
+    the_end_reaches_too(least, spot.steps, spot.rise, for_fewest)
+    the_end_reaches_too(-most, -spot.steps, spot.rise, for_most)
+  }
+
   (
     (least * for_fewest.denominator).ceil_div(for_fewest.numerator),
     (most * for_most.denominator).floor_div(for_most.numerator),
@@ -74,6 +124,11 @@ fn steps_to_try(level: Level, datum: Int, rises: Interval) -> (Int, Int) {
 
 // Narrows `rises` to those at which this many steps from the datum end on the level.
 fn foothold_at(level: Level, datum: Int, steps: Int, rises: Interval) -> Foothold? {
+  claim every spot: Spot {
+    (result is some(foothold) and has_spot(foothold, spot))
+      == (spot.steps == steps and rises.has(spot.rise) and is_on(level, datum, spot))
+  }
+
   least = level.lowest() - datum
   most = level.highest() - datum
   narrowed = if steps > 0 {
@@ -91,10 +146,14 @@ fn foothold_at(level: Level, datum: Int, steps: Int, rises: Interval) -> Foothol
 
 // Joins the footholds that have the same steps and whose rises overlap.
 fn merge(take footholds: List<Foothold>) -> List<Foothold> {
+  claim every spot: Spot { holds(result, spot) == holds(old footholds, spot) }
+
   footholds.sort_with((a, b) => is_before(a, b))
 
   var merged = List<Foothold>()
-  for next in footholds {
+  for index, next in footholds {
+    invariant every spot: Spot { holds(merged, spot) == holds(footholds[..index], spot) }
+
     if merged.last() is some(last) and last.steps == next.steps and last.rises.has(next.rises.low) {
       if last.rises.has(next.rises.high) { continue }
       merged[merged.size - 1].rises.high = next.rises.high

@@ -22,11 +22,11 @@ pub proof fn search_decides(stair: Stair, rise: Fraction) {
   }
 }
 
-spec fn builds_all(stair: Stair, rise: Fraction, attempt: Attempt) -> Bool {
+pub spec fn builds_all(stair: Stair, rise: Fraction, attempt: Attempt) -> Bool {
   every flight in 0..stair.flights.size { builds(stair, flight, rise, attempt) }
 }
 
-proof fn attempt_shows(stair: Stair, flights: [Int], rise: Fraction, attempt: Attempt) {
+pub proof fn attempt_shows(stair: Stair, flights: [Int], rise: Fraction, attempt: Attempt) {
   require every flight in flights { builds(stair, flight, rise, attempt) }
   claim can_build_at(stair, flights, rise)
 }
@@ -39,7 +39,7 @@ spec fn start_for(stair: Stair, steps_to: [Int], rise: Fraction, level: Int) -> 
     - steps_to[level] * rise.numerator
 }
 
-spec fn position_of_max(values: [Int]) -> Int {
+pub spec fn position_of_max(values: [Int]) -> Int {
   require values.size >= 1
   claim 0 <= result < values.size and every value in values { value <= values[result] }
 
@@ -49,7 +49,7 @@ spec fn position_of_max(values: [Int]) -> Int {
   if values[before] < values[last] { last } else { before }
 }
 
-proof fn shortest_going_serves(limits: Limits, flight: Flight, count: Int, rise: Fraction) {
+pub proof fn shortest_going_serves(limits: Limits, flight: Flight, count: Int, rise: Fraction) {
   require search.is_comfortable(limits, rise), search.has_room(limits, flight, count, rise)
   claim is_comfortable(limits, rise, shortest_going(limits, rise))
   claim (count - 1) * shortest_going(limits, rise) <= flight.length * rise.denominator
@@ -103,7 +103,7 @@ proof fn starts_are_near(stair: Stair, steps_to: [Int], rise: Fraction, level: I
     )
 }
 
-proof fn built_flights_add_up(
+pub proof fn built_flights_add_up(
   stair: Stair,
   rise: Fraction,
   attempt: Attempt,
@@ -143,7 +143,7 @@ proof fn built_flights_join(
   built_flights_add_up(stair, rise, attempt, lower, upper)
 }
 
-proof fn fitting_going_has_room(
+pub proof fn fitting_going_has_room(
   limits: Limits,
   flight: Flight,
   count: Int,
