@@ -1,5 +1,7 @@
 // The changes that a remedy may make to a stair, and how far each of them may go.
+import ./fraction { Positive }
 import ./lengths { max_ticks, ticks_per_unit }
+import ./remedy_rules
 import ./stairs { Bounds, Flight, Level, Limits, Stair }
 
 pub type Limit = rise | going | stride
@@ -24,10 +26,17 @@ pub fn bounds(limits: Limits, limit: Limit) -> Bounds? {
 
 // The most graduations that a change may go. Taken by itself, it leaves a file that's accepted.
 pub fn most_allowed(stair: Stair, change: Change) -> Size {
+  proved require remedy_rules.is_of_stair(stair, change)
+  claim every count: Positive {
+    (count <= result) == remedy_rules.is_allowed(stair, change, count * stair.ruler.graduation)
+  }
+
   most_ticks(stair, change) / stair.ruler.graduation
 }
 
 fn most_ticks(stair: Stair, change: Change) -> Int {
+  proved require remedy_rules.is_of_stair(stair, change)
+
   rise = stair.limits.rise
   match change {
     :pack(level) => min(rise.most, max_ticks - stair.levels[level].max_packing)
@@ -49,6 +58,8 @@ fn most_ticks(stair: Stair, change: Change) -> Int {
 }
 
 pub fn apply(stair: Stair, amounts: Amounts) -> Stair {
+  claim remedy_rules.is_changed(stair, amounts, result)
+
   levels = List.filled_by(stair.levels.size, index => {
     level = stair.levels[index]
     cut = in_ticks(stair, amounts, :cut(index))
