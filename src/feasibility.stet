@@ -36,6 +36,7 @@ fn has_layout_through(stair: Stair, datum: Int) -> Bool {
   var reached = footholds_on(stair.levels[0], datum, rises)
   proof bottom_is_reached(stair, datum, reached)
   for flight in 0..stair.flights.size {
+    // These are just the steps and rises at which the foot of this flight can be reached.
     invariant are_all_footholds(stair, datum, flight, reached)
 
     proof footholds_decide(stair, datum, flight, reached)
@@ -111,9 +112,6 @@ fn steps_to_try(level: Level, datum: Int, rises: Interval) -> (Int, Int) {
       least * for_fewest.denominator <= spot.steps * for_fewest.numerator
         and spot.steps * for_most.numerator <= most * for_most.denominator
     }
-  } by {
-    the_end_reaches_too(least, spot.steps, spot.rise, for_fewest)
-    the_end_reaches_too(-most, -spot.steps, spot.rise, for_most)
   }
 
   (

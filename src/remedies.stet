@@ -114,7 +114,6 @@ fn least_remedy(stair: Stair, kind: Kind) -> Amounts? {
   }
 
   needed = remedy.filter((_, amount) => amount > 0)
-  prove every change: Change { graduations(needed, change) == graduations(remedy, change) }
   proof zeros_change_nothing(stair, remedy, needed)
   needed
 }
@@ -140,12 +139,13 @@ fn reduce(stair: Stair, amounts: Amounts, chosen: [Change]) -> Amounts? {
   claim if result is some(reduced) and chosen.size == 1 { is_least(stair, reduced, chosen[0]) }
 
   most = chosen.map(change => amounts.get(change) else 0).max() else 0
-  prove every change in chosen { graduations(amounts, change) <= most }
 
   // A looser stair takes longer to test, so this works up from 0 before it halves the gap.
   var too_little = -1, enough = 0
   while not works(stair, amounts, chosen, enough) {
     invariant -1 <= too_little < enough <= most
+
+    // A cap that fails rules out every lower one, since a change only ever loosens the stair.
     invariant too_little == -1 or is_too_little(stair, amounts, chosen, too_little)
 
     if enough == most { return none }

@@ -26,7 +26,7 @@ pub spec fn builds_all(stair: Stair, rise: Fraction, attempt: Attempt) -> Bool {
   every flight in 0..stair.flights.size { builds(stair, flight, rise, attempt) }
 }
 
-pub proof fn attempt_shows(stair: Stair, flights: [Int], rise: Fraction, attempt: Attempt) {
+proof fn attempt_shows(stair: Stair, flights: [Int], rise: Fraction, attempt: Attempt) {
   require every flight in flights { builds(stair, flight, rise, attempt) }
   claim can_build_at(stair, flights, rise)
 }

@@ -18,14 +18,6 @@ spec fn is_on(level: Level, datum: Int, spot: Spot) -> Bool {
     <= (level.highest() - datum) * spot.rise.denominator
 }
 
-// Steps that reach a height still do if they're higher going up, or lower going down.
-proof fn the_end_reaches_too(height: Int, steps: Int, rise: Fraction, end: Fraction) {
-  require rise.numerator > 0, end.numerator > 0
-  require height * rise.denominator <= steps * rise.numerator
-  require (height >= 0 and rise.is_at_most(end)) or (height <= 0 and end.is_at_most(rise))
-  claim height * end.denominator <= steps * end.numerator
-}
-
 spec fn can_take(stair: Stair, flight: Int, count: Int, rise: Fraction) -> Bool {
   0 <= flight < stair.flights.size
     and stair.limits.steps.least <= count <= stair.limits.steps.most
@@ -130,7 +122,6 @@ proof fn head_is_reached(
       if leads_to(stair, datum, flight, foot, spot) { is_reached(stair, datum, flight + 1, spot) }
     }
   } by {
-    prove holds(feet, Spot { steps: foot.steps, rise: spot.rise })
     route_goes_on(stair, datum, flight, foot, spot)
   }
 
@@ -138,10 +129,6 @@ proof fn head_is_reached(
     if is_route(stair, datum, flight + 1, route) { holds(heads, spot_at(route, flight + 1)) }
   } by {
     route_reaches(stair, datum, flight, route)
-    prove holds(feet, spot_at(route, flight))
-    prove any foot in feet {
-      leads_to(stair, datum, flight, foot, spot_at(route, flight + 1))
-    }
   }
 }
 
@@ -179,8 +166,6 @@ proof fn route_builds(stair: Stair, datum: Int, route: Route) {
   prove every flight in 0..stair.flights.size {
     agreement.builds(stair, flight, rise, attempt)
   } by {
-    prove is_on(stair.levels[flight], datum, spot_at(route, flight))
-    prove is_on(stair.levels[flight + 1], datum, spot_at(route, flight + 1))
     agreement.shortest_going_serves(
       stair.limits,
       stair.flights[flight],
@@ -188,8 +173,6 @@ proof fn route_builds(stair: Stair, datum: Int, route: Route) {
       rise,
     )
   }
-
-  agreement.attempt_shows(stair, range_list(0, stair.flights.size), rise, attempt)
 }
 
 spec fn packing_on(stair: Stair, datum: Int, route: Route, level: Int) -> Int {
@@ -197,11 +180,6 @@ spec fn packing_on(stair: Stair, datum: Int, route: Route, level: Int) -> Int {
 
   (datum - stair.levels[level].lowest()) * route.rise.denominator
     + route.steps[level] * route.rise.numerator
-}
-
-proof fn route_shows(stair: Stair, datum: Int, route: Route) {
-  require is_route(stair, datum, stair.flights.size, route)
-  claim has_route(stair, datum)
 }
 
 // The stair is lowered until the level with the least packing has none.
@@ -217,7 +195,6 @@ proof fn lowering_gives_a_route(stair: Stair, rise: Fraction, attempt: Attempt, 
     rise,
   }
 
-  packing_is_allowed(stair, rise, attempt)
   prove every level in 0..stair.levels.size {
     is_on(stair.levels[level], datum, spot_at(route, level))
   } by {
@@ -228,9 +205,6 @@ proof fn lowering_gives_a_route(stair: Stair, rise: Fraction, attempt: Attempt, 
     if thinnest < level {
       agreement.built_flights_add_up(stair, rise, attempt, thinnest, level)
     }
-
-    prove packing_on(stair, datum, route, level)
-      == attempt.packing[level] - attempt.packing[thinnest]
   }
 
   prove every flight in 0..stair.flights.size {
@@ -245,21 +219,6 @@ proof fn lowering_gives_a_route(stair: Stair, rise: Fraction, attempt: Attempt, 
       attempt.going,
     )
   }
-
-  prove agreement.builds(stair, 0, rise, attempt)
-  route_shows(stair, datum, route)
-}
-
-proof fn packing_is_allowed(stair: Stair, rise: Fraction, attempt: Attempt) {
-  require agreement.builds_all(stair, rise, attempt)
-  claim attempt.packing.size == stair.levels.size and attempt.steps_to.size == stair.levels.size
-  claim every index, level in stair.levels {
-    0 <= attempt.packing[index] <= level.max_packing * rise.denominator
-  } by {
-    prove agreement.builds(stair, max(index - 1, 0), rise, attempt)
-  }
-
-  prove agreement.builds(stair, 0, rise, attempt)
 }
 
 spec fn has_unpacked_routes(stair: Stair) -> Bool {
@@ -272,10 +231,8 @@ proof fn attempt_has_routes(stair: Stair, rise: Fraction, attempt: Attempt) {
   require agreement.builds_all(stair, rise, attempt)
   claim has_unpacked_routes(stair)
 
-  packing_is_allowed(stair, rise, attempt)
   spec negated = attempt.packing.map(packing => -packing)
   spec thinnest = agreement.position_of_max(negated)
-  prove every level in 0..stair.levels.size { negated[level] <= negated[thinnest] }
   lowering_gives_a_route(stair, rise, attempt, thinnest)
   prove every index, level in stair.levels {
     if level.max_packing == 0 { has_route(stair, level.lowest()) }

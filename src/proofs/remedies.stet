@@ -90,8 +90,6 @@ proof fn attempt_carries_over(tight: Stair, loose: Stair, rise: Fraction, attemp
   require is_looser(tight, loose), agreement.builds_all(tight, rise, attempt)
   claim can_build_whole(loose)
 
-  prove agreement.builds(tight, 0, rise, attempt)
-
   spec packing = range_list(0, tight.levels.size).map(
     level => attempt.packing[level]
       + (tight.levels[level].lowest() - loose.levels[level].lowest()) * rise.denominator
@@ -115,8 +113,6 @@ proof fn attempt_carries_over(tight: Stair, loose: Stair, rise: Fraction, attemp
       rise.denominator,
     )
   }
-
-  agreement.attempt_shows(loose, range_list(0, loose.flights.size), rise, carried)
 }
 
 proof fn more_mends_too(stair: Stair, less: Amounts, more: Amounts, loose: Stair) {
