@@ -41,4 +41,4 @@ None.
 - The tenth that a limit may move is a tenth of the end that moves. No remedy takes a number past 1,000,000, or the lowest rise under 1 or under a flight's finish.
 - A remedy repeats an earlier one if it changes the same things by the same amounts. Rule 11 is then met by the earlier one.
 - Landings may share a name, and a remedy then tells them apart only by the heights in its lines.
-- With `--remedies`, the reason for the failure is printed first, without `Try --remedies.` If the search for remedies needs more than 2 GiB, as it does when a mended stair has millions of layouts, a line that says so follows, and the exit code is 3. Rule 11 then gives way. The search has no limit on its time.
+- With `--remedies`, the reason for the failure is printed first, without `Try --remedies.` If the search for remedies needs more than 2 GiB, as it does when a mended stair has millions of layouts, a line that says so follows, and the exit code is 3. Rule 11 then gives way. The search has no limit on its time. If it's the search of the stair as typed that stops, no reason is known, and no remedies are looked for.

@@ -6,6 +6,7 @@
     out/equal-steps examples/house.stair
     out/equal-steps examples/house.stair --layout 2    # mark out another layout
     out/equal-steps --list 50 < examples/porch.stair   # in inches, listing up to 50 and not 10
+    out/equal-steps examples/tower.stair --remedies    # say what would mend a stair with no layout
 
 ## Describing a stair
 Give your limits, and then the levels and flights in turn, from the bottom up. This is examples/house.stair:
@@ -93,11 +94,40 @@ Top         8  179.375 to 181.875
             9  160 to ~161.667
 
 They have no rise in common.
+Try --remedies.
 ```
 
 A `~` marks a rise that's rounded. If two rises in the message would round to the same three places, all the rounded ones get as many more as it takes to tell them apart, as in ~7.0568 and ~7.0573.
 
 It exits with 0 if there's a layout, 1 if there's none, 2 for a mistake in the input or the options, and 3 if it couldn't finish. Pitch and headroom aren't checked, and it knows no building code.
+
+## Mending a stair that has no layout
+With `--remedies`, the reason is followed by what to change, on standard output. The exit code is still 1. This is for examples/tower.stair:
+
+```
+Any one of these would give a layout:
+
+1. pack 'First landing' 19 more, pack 'Second landing' 24 more; steps 6 + 3 + 8
+  level First landing: height 1020, pack 39, finish 20
+  level Second landing: height 1545, pack 44, finish 20
+```
+
+Choose one remedy, and put the lines under it in place of yours. The steps are those of the layout 1 that you'll then get. Remedies are listed in this order, each kind from the bottom up. A landing is a level between two flights.
+
+1. Each landing alone, packed more.
+2. Each landing alone, cut. Its `height` goes down and its `pack` goes up by as much, so it can still end as high as before.
+3. The landings together, packed more.
+4. The landings together, each cut or packed.
+5. Each flight alone, lengthened.
+6. One end of one limit, widened: the rise, the going and then the stride, the low end first.
+
+Each amount is the least whole number of graduations that gives a layout, counted from the number that you typed. A remedy is left out if it repeats an earlier one, or can't work within these bounds:
+- No cut or extra packing is more than the highest rise.
+- A cut landing stays above the height that you typed for the level beneath it.
+- A limit moves by a tenth of its value at most.
+- The changed file is one that's accepted, so the lowest rise never goes under a flight's finish.
+
+The top and bottom floors, the finishes and the `steps` limits are never changed. With nothing to offer, it prints `No remedy found.` If the search can't finish, it prints no remedies and exits with 3, but still says why the stair fails. The option does nothing for a stair that has a layout, and `--list` and `--layout` don't affect remedies.
 
 ## What's proved, and what's tested
 The proofs start from the stair once it's been read, and stop at the numbers that are handed to the printing. They hold for every stair, whenever the program finishes.
@@ -117,11 +147,18 @@ These are proved of a failure. src/agreement.stet says what it means for flights
 - The test behind "no rise in common" is true just when the named flights couldn't share a rise even with landings of their own.
 - Of the rises that the places are chosen for, the greater of two always gets the greater number, whether both are rounded or one is exact. No fewer places, from three up, would round them all apart. Gathering a message's rises and writing their digits are only tested.
 
+These are proved of the remedies. src/remedy_rules.stet says what a remedy is, and gives its bounds.
+- The stair has a layout once a remedy's changes are made, and each of those changes is within its bounds.
+- No amount in a remedy could be less, whether or not its other amounts were too.
+- If changes of one kind, by whole graduations within the bounds, could give a layout, a remedy is offered that makes only changes of that kind. That holds for each landing, flight and end of a limit alone, and for the landings together.
+
 These are only tested:
 - **Reading the file.** Drawn stairs, typed in many ways, are read back exactly. After a slip of the keys, a file is either refused or matches a second, simple reader. With unusual line endings, it's either refused or read as it looks. With finishes drawn around the lowest rise, it's refused just when a flight's is thicker. Numbers are also compared with that reader, on every text of up to six characters made from `018./-` and a space.
 - **The printed tables.** The command is run on hundreds of drawn stairs, of up to 8 flights of up to 18 steps, and its tables are read back. They have to add up, keep to the limits, and match the layout that was asked for, as a separate slow solver finds it.
 - **The printed failures.** Every name, count, range and verdict is read back in the same way, from drawn stairs of that size, some with rises a hair apart. The rises have to read in their true order, and match long division to the fewest places.
 - **The choices among what's workable:** which rise, going and packing a layout gets, and which group is named if several disagree. These are compared with the slow solver.
+- **The printed remedies.** Drawn stairs' remedies are typed back into their files. Each file has to be accepted and give the printed steps, its lines have to change just what the words say, and it has to fail with a graduation less of any amount.
+- **The choices among remedies:** their order, leaving out repeats, and how the landings share a change between them. These are compared with a slow search that tries every amount, on stairs of up to 4 flights.
 - The exit codes, and stopping when there are too many counts of steps to try. A flight that fails on its own is named even then.
 
-Overflow is checked as the program runs, so it would stop the program, and not give a wrong answer. That it doesn't happen is only tested, on a few stairs with the largest numbers. Nothing limits the time taken. Drawn stairs with thousands of steps in a flight are tested to be quick, but finding the disagreement among thousands of flights can take minutes.
+Overflow is checked as the program runs, so it would stop the program, and not give a wrong answer. That it doesn't happen is only tested, on a few stairs with the largest numbers. Nothing limits the time taken. Drawn stairs with thousands of steps in a flight are tested to be quick, but finding the disagreement among thousands of flights can take minutes. Remedies for twenty flights take well under a second. For several hundred they can take minutes, above all if every level, with both floors, may be packed.

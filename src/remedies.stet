@@ -164,6 +164,7 @@ fn reduce(stair: Stair, amounts: Amounts, chosen: [Change]) -> Amounts? {
   capped(amounts, chosen, enough)
 }
 
+// Whether there's a layout when none of the `chosen` changes goes further than `cap`.
 fn works(stair: Stair, amounts: Amounts, chosen: [Change], cap: Size) -> Bool {
   claim if result {
     is_enough(stair, amounts, chosen, cap)
