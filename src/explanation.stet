@@ -36,11 +36,11 @@ fn explain_misfit(stair: Stair, misfit: Misfit, places: Size) -> Text {
   reason: Text = match misfit.reason {
     :no_climb => "has nothing to climb once the finishes are laid."
     :between_counts(too_many) => {
-      comfortable = ruler.show_interval(search.comfortable_rises(stair.limits), places)
+      comfortable = ruler.show_interval(search.comfortable_rises(stair.limits), :places(places))
       var text = "has no whole count of steps with a rise of {comfortable}."
       for miss in near_misses(stair, misfit.flight, too_many) {
         steps = miss.count.with_noun("step", "steps")
-        text.add("\n  {steps}: {ruler.show_interval(miss.rises, places)}")
+        text.add("\n  {steps}: {ruler.show_interval(miss.rises, :places(places))}")
       }
 
       text
@@ -80,7 +80,11 @@ fn explain_disagreement(stair: Stair, flights: [Int]) -> Text {
   for position, plans in take separate {
     for index, plan in plans {
       name = if index == 0 { stair.flights[flights[position]].name } else { "" }
-      rows.push([name, "{plan.steps_in(0)}", stair.ruler.show_interval(plan.rises, places)])
+      rows.push([
+        name,
+        "{plan.steps_in(0)}",
+        stair.ruler.show_interval(plan.rises, :places(places)),
+      ])
     }
   }
 

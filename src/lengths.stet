@@ -1,6 +1,6 @@
 // Reads and prints lengths. A length is held as a whole number of ticks.
 import ./fraction { Fraction, Interval }
-import ./rounding { usual_places }
+import ./rounding { Precision, usual_precision }
 
 // Both a thousandth and a sixty-fourth are a whole number of ticks.
 pub const ticks_per_unit = 8000
@@ -81,8 +81,21 @@ pub fn Ruler.show(self, ticks: Int) -> Text {
   decimal(ticks)
 }
 
-// Prints what falls between two ticks to this many places, with a ~ to show that it's rounded.
-pub fn Ruler.show_fraction(self, ticks: Fraction, places: Size = usual_places) -> Text {
+// Prints a length that's been worked out, with a ~ if it has to be rounded.
+pub fn Ruler.show_fraction(self, ticks: Fraction, precision: Precision = usual_precision) -> Text {
+  match precision {
+    :places(places) => @show_to_places(ticks, places)
+    :graduation => @show_to_graduation(ticks)
+  }
+}
+
+fn Ruler.show_to_graduation(self, ticks: Fraction) -> Text {
+  nearest = ticks.round_to(@graduation)
+  if nearest * ticks.denominator == ticks.numerator { @show(nearest) } else { "~{@show(nearest)}" }
+}
+
+// Only what falls between two ticks is rounded.
+fn Ruler.show_to_places(self, ticks: Fraction, places: Size) -> Text {
   if ticks.numerator % ticks.denominator == 0 { return @show(ticks.numerator / ticks.denominator) }
 
   rounded = rounding.round(ticks, places)
@@ -92,9 +105,9 @@ pub fn Ruler.show_fraction(self, ticks: Fraction, places: Size = usual_places) -
   "~{sign}{whole}.{remainder.zero_pad(places)}".without_trailing_zeros()
 }
 
-pub fn Ruler.show_interval(self, ticks: Interval, places: Size = usual_places) -> Text {
-  if ticks.high.is_at_most(ticks.low) { return "only {@show_fraction(ticks.low, places)}" }
-  "{@show_fraction(ticks.low, places)} to {@show_fraction(ticks.high, places)}"
+pub fn Ruler.show_interval(self, ticks: Interval, precision: Precision = usual_precision) -> Text {
+  if ticks.high.is_at_most(ticks.low) { return "only {@show_fraction(ticks.low, precision)}" }
+  "{@show_fraction(ticks.low, precision)} to {@show_fraction(ticks.high, precision)}"
 }
 
 type Millionths = Decimal(6)

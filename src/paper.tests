@@ -1,5 +1,6 @@
 // Reads what the command printed, as the builder does.
 import ./full_model { Rise }
+import ./lengths { Ruler }
 import ./numerals
 
 // The rows of a table, under the headings that it has to have. A blank first cell is kept.
@@ -51,6 +52,20 @@ pub fn shows(cell: Str, parts: Int, scale: Int) -> Bool {
   printed = figure(cell)
   (printed.ticks * scale - parts).abs() <= printed.slack * scale
     and (printed.slack == 0) == (parts % scale == 0)
+}
+
+// The nearer of the graduations on either side of a length, or the higher if it's midway.
+fn nearest_graduation(ruler: Ruler, length: Rise) -> Int {
+  below = length.parts.floor_div(ruler.graduation * length.scale) * ruler.graduation
+  above = below + ruler.graduation
+  is_nearer_below = length.parts - below * length.scale < above * length.scale - length.parts
+  if is_nearer_below { below } else { above }
+}
+
+// What --tape should show for a length. It's written as a mark is.
+pub fn on_tape(ruler: Ruler, length: Rise) -> Text {
+  mark = ruler.show(nearest_graduation(ruler, length))
+  if length.parts % (ruler.graduation * length.scale) == 0 { mark } else { "~{mark}" }
 }
 
 // A rise as it was printed, and what it really is.

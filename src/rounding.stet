@@ -1,8 +1,13 @@
-// Rounds lengths to decimal places, and chooses enough places to tell close ones apart.
+// Rounds lengths for printing, and chooses enough places to tell close ones apart.
 import ./fraction { Fraction, is_nearest }
 import ./lengths { ticks_per_unit }
 
 pub const usual_places = 3
+
+// What a length that the program works out is rounded to.
+pub type Precision = places(Size) | graduation
+
+pub const usual_precision: Precision = :places(usual_places)
 
 // Returns the nearest count of the last place, so 7.0568 to three places is 7057. A half rounds up.
 pub fn round(ticks: Fraction, places: Size) -> i128 {

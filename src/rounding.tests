@@ -34,7 +34,7 @@ test "close values are printed apart and in order, to any count of places" (seed
 
   places = places_for(values)
   quoted = values.map(value => Quoted {
-    cell: ruler.show_fraction(value, places),
+    cell: ruler.show_fraction(value, :places(places)),
     rise: Rise { parts: value.numerator, scale: value.denominator },
   })
 
