@@ -1,4 +1,4 @@
-// equal-steps [--layout N] [--list N] [--remedies] [FILE]
+// equal-steps [--layout N] [--list N] [--remedies] [--tape] [FILE]
 import cli
 import io
 import tasks
@@ -9,6 +9,7 @@ import ./fraction { Positive }
 import ./layouts
 import ./remedies
 import ./report
+import ./rounding { Precision, usual_precision }
 import ./stair_file
 import ./stairs { Stair }
 
@@ -39,6 +40,7 @@ data Options {
   layout: Positive = 1,  // which layout to mark out
   list: Size = 10,       // how many layouts to list
   remedies: Bool,        // if there's no layout, say what to change
+  tape: Bool,            // show lengths to the nearest graduation
 }
 
 Options is cli.Cli { file as "FILE" }
@@ -58,7 +60,12 @@ fn read_stair(file: cli.File?) -> Stair {
   stair_file.parse(text) catch mistake { fail Failure.bad_input(mistake.describe()) }
 }
 
-fn answer(stair: Stair, number: Positive, max_rows: Size) -> Text {
+fn answer(
+  stair: Stair,
+  number: Positive,
+  max_rows: Size,
+  precision: Precision = usual_precision,
+) -> Text {
   // The search could use up its memory before it reached a flight that can never be built.
   workable = if conflicts.any_fails_alone(stair) { [] } else { layouts.solve(stair) }
   if workable.is_empty() {
@@ -67,13 +74,21 @@ fn answer(stair: Stair, number: Positive, max_rows: Size) -> Text {
 
   chosen = workable.get(number - 1)
     else fail Failure.bad_input("there's no layout {number}: the last is {workable.size}")
-  "{report.summary(stair, workable, max_rows)}\n{report.details(stair, chosen, number)}"
+  summary = report.summary(stair, workable, max_rows, precision)
+  "{summary}\n{report.details(stair, chosen, number, precision)}"
 }
 
-fn answer_within(memory: Size, stair: Stair, number: Positive, max_rows: Size) -> Text {
-  within_memory(memory, () => answer(stair, number, max_rows)) else fail Failure.unfinished(
-    "there are too many counts of steps to try: allow less packing, or narrow the rise"
-  )
+fn answer_within(
+  memory: Size,
+  stair: Stair,
+  number: Positive,
+  max_rows: Size,
+  precision: Precision = usual_precision,
+) -> Text {
+  within_memory(memory, () => answer(stair, number, max_rows, precision))
+    else fail Failure.unfinished(
+      "there are too many counts of steps to try: allow less packing, or narrow the rise"
+    )
 }
 
 fn advice_within(memory: Size, stair: Stair) -> Text {
@@ -110,7 +125,10 @@ fn complain(failure: Failure) -> u8 {
 
 fn run(options: Options) -> u8 {
   stair = read_stair(options.file)
-  output = answer_within(max_memory, stair, options.layout, options.list) catch :no_layout(reason) {
+  precision = if options.tape { Precision.graduation } else { usual_precision }
+  output = answer_within(
+    max_memory, stair, options.layout, options.list, precision,
+  ) catch :no_layout(reason) {
     if not options.remedies { fail Failure.no_layout("{reason}\nTry --remedies.") }
 
     // The reason comes first, so that it's given even if the search for remedies can't finish.

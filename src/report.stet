@@ -3,10 +3,11 @@ import unicode
 import ./layouts { Layout }
 import ./lengths
 import ./marks
+import ./rounding { Precision }
 import ./stairs { Stair }
 
 // Lists no more than `max_rows` of the layouts.
-pub fn summary(stair: Stair, workable: [Layout], max_rows: Size) -> Text {
+pub fn summary(stair: Stair, workable: [Layout], max_rows: Size, precision: Precision) -> Text {
   var rows: List<List<Text>> = [
     ["Layout", "Steps", "Rise", "Going", "Thickest packing", "Range of rise"],
   ]
@@ -15,10 +16,10 @@ pub fn summary(stair: Stair, workable: [Layout], max_rows: Size) -> Text {
     rows.push([
       "{index + 1}",
       step_counts(stair, layout),
-      show(stair, layout, layout.rise),
-      show(stair, layout, layout.going),
-      show(stair, layout, thickest),
-      stair.ruler.show_interval(layout.plan.rises),
+      show(stair, layout, layout.rise, precision),
+      show(stair, layout, layout.going, precision),
+      show(stair, layout, thickest, precision),
+      stair.ruler.show_interval(layout.plan.rises, precision),
     ])
   }
 
@@ -34,43 +35,43 @@ pub fn step_counts(stair: Stair, layout: Layout) -> Text {
   List.filled_by(stair.flights.size, flight => "{layout.plan.steps_in(flight)}").join(" + ")
 }
 
-pub fn details(stair: Stair, layout: Layout, number: Int) -> Text {
+pub fn details(stair: Stair, layout: Layout, number: Int, precision: Precision) -> Text {
   unit = stair.ruler.unit.symbol
   steps = layout.plan.steps_to[stair.flights.size].with_noun("step", "steps")
   rise = lengths.mixed_number(layout.in_ticks(layout.rise))
-  going = show(stair, layout, layout.going)
-  stride = show(stair, layout, 2 * layout.rise + layout.going)
+  going = show(stair, layout, layout.going, precision)
+  stride = show(stair, layout, 2 * layout.rise + layout.going, precision)
   """
     Layout {number}: {steps} of exactly {rise} {unit}, going {going}, stride {stride}
 
-    {level_table(stair, layout)}
-    {flight_table(stair, layout)}
+    {level_table(stair, layout, precision)}
+    {flight_table(stair, layout, precision)}
     Marks, to the nearest {stair.ruler.show(stair.ruler.graduation)} {unit}. Heights are from the baseline.
 
     {mark_table(stair, layout)}
     """
 }
 
-fn level_table(stair: Stair, layout: Layout) -> Text {
+fn level_table(stair: Stair, layout: Layout, precision: Precision) -> Text {
   var rows: List<List<Text>> = [["Level", "Height", "Packing", "Finish", "Finished"]]
   for index, level in stair.levels {
     rows.push([
       level.name,
       stair.ruler.show(level.height),
-      show(stair, layout, layout.packing[index]),
+      show(stair, layout, layout.packing[index], precision),
       stair.ruler.show(level.finish),
-      show(stair, layout, layout.finished_height(stair, index)),
+      show(stair, layout, layout.finished_height(stair, index), precision),
     ])
   }
 
   unicode.format_table(rows, [:left, :right, :right, :right, :right])
 }
 
-fn flight_table(stair: Stair, layout: Layout) -> Text {
+fn flight_table(stair: Stair, layout: Layout, precision: Precision) -> Text {
   var rows: List<List<Text>> = [["Flight", "Steps", "Length", "Available"]]
   for index, flight in stair.flights {
     steps = layout.plan.steps_in(index)
-    length = show(stair, layout, (steps - 1) * layout.going)
+    length = show(stair, layout, (steps - 1) * layout.going, precision)
     rows.push([flight.name, "{steps}", length, stair.ruler.show(flight.length)])
   }
 
@@ -96,6 +97,6 @@ fn mark_table(stair: Stair, layout: Layout) -> Text {
   unicode.format_table(rows, [:left, :right, :right, :right, :right])
 }
 
-fn show(stair: Stair, layout: Layout, parts: Int) -> Text {
-  stair.ruler.show_fraction(layout.in_ticks(parts))
+fn show(stair: Stair, layout: Layout, parts: Int, precision: Precision) -> Text {
+  stair.ruler.show_fraction(layout.in_ticks(parts), precision)
 }

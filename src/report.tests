@@ -140,13 +140,16 @@ fn check_is_offer(sheet: Sheet, offer: Offer) {
   for index, row in sheet.levels { expect shows(row[2], offer.packing[index], scale) }
 }
 
+const list_headings: [Str] = [
+  "Layout", "Steps", "Rise", "Going", "Thickest packing", "Range of rise",
+]
+
 fn check_list(stair: Stair, heading: Str, block: Str, offers: [Offer], max_rows: Int) {
   count = offers.size.with_noun("workable layout", "workable layouts")
   unit = if stair.ruler.unit is :inches { "inches" } else { "millimetres" }
   expect heading == "{count}, in {unit} (~ means rounded)"
 
-  var rows =
-    paper.rows(block, ["Layout", "Steps", "Rise", "Going", "Thickest packing", "Range of rise"])
+  var rows = paper.rows(block, list_headings)
   if offers.size > max_rows {
     expect rows.pop()?.join("|")
       == "and {(offers.size - max_rows).with_commas()} more, which --list shows"
@@ -164,6 +167,43 @@ fn check_list(stair: Stair, heading: Str, block: Str, offers: [Offer], max_rows:
   }
 }
 
+// With --tape, each length that's worked out is the slow solver's, to the nearest graduation.
+// Everything else is as it is in `plain`, the blocks that are printed without it.
+fn check_tape(stair: Stair, plain: [Str], taped: [Str], listed: [Offer], chosen: Offer) {
+  expect taped.size == plain.size and taped[0] == plain[0] and taped[5..] == plain[5..]
+
+  var rows = paper.rows(plain[1], list_headings)
+  for index, offer in listed {
+    rows[index][2] = on_tape(stair, offer, offer.rise.parts)
+    rows[index][3] = on_tape(stair, offer, offer.going)
+    rows[index][4] = on_tape(stair, offer, offer.packing.max() else panic("a stair has levels"))
+    ends = paper.range_ends(rows[index][5], offer.way.low, offer.way.high)
+      .map(end => paper.on_tape(stair.ruler, end.rise))
+    rows[index][5] = if ends.size == 1 { "only {ends[0]}" } else { ends.join(" to ") }
+  }
+
+  expect paper.rows(taped[1], list_headings) == rows
+
+  var sheet = read_sheet(stair, plain[2..])
+  sheet.going = on_tape(stair, chosen, chosen.going)
+  sheet.stride = on_tape(stair, chosen, 2 * chosen.rise.parts + chosen.going)
+  for index, level in stair.levels {
+    finished = (level.height + level.finish) * chosen.rise.scale + chosen.packing[index]
+    sheet.levels[index][2] = on_tape(stair, chosen, chosen.packing[index])
+    sheet.levels[index][4] = on_tape(stair, chosen, finished)
+  }
+
+  for index, count in chosen.way.counts {
+    sheet.flights[index][2] = on_tape(stair, chosen, (count - 1) * chosen.going)
+  }
+
+  expect read_sheet(stair, taped[2..]) == sheet
+}
+
+fn on_tape(stair: Stair, offer: Offer, parts: Int) -> Text {
+  paper.on_tape(stair.ruler, Rise { parts, scale: offer.rise.scale })
+}
+
 // Asks for any one layout of a drawn stair, and returns what was notable about the answer.
 fn check_tables(seed: u64) -> List<Text> {
   var rng = random.new(seed)
@@ -171,7 +211,10 @@ fn check_tables(seed: u64) -> List<Text> {
   offers = full_model.offers(stair)
   number = rng.between(1, max(offers.size, 1))
   max_rows = rng.between(0, offers.size + 2)
-  run = run_command("--layout {number} --list {max_rows}", input: typist.file(stair, edit rng))
+  file = typist.file(stair, edit rng)
+  run = run_command("--layout {number} --list {max_rows}", input: file)
+  taped = run_command("--layout {number} --list {max_rows} --tape", input: file)
+  expect taped.exit_code == run.exit_code
   if offers.is_empty() {
     expect run.exit_code == 1 and run.stdout == ""
     return []
@@ -189,6 +232,9 @@ fn check_tables(seed: u64) -> List<Text> {
   check_is_offer(sheet, offers[number - 1])
 
   listed = offers.first_items(max_rows)
+  expect taped.stderr == ""
+  check_tape(stair, blocks, taped.stdout.split_text("\n\n"), listed, offers[number - 1])
+
   notes: List<(Text, Bool)> = [
     ("unlisted layout", number > max_rows),
     ("rounded going", sheet.going.starts_with("~")),

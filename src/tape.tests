@@ -1,0 +1,184 @@
+// These tests run the real main, with --tape, on a simulated machine.
+import server/scenarios { CommandResult, run_command }
+import ./main
+
+fn with_tool(scene: fn()) { scenarios.run(main.main, autostart: false, scene) }
+
+fn expect_tables(args: Str, input: Str, expected: Str) {
+  with_tool(() => {
+    expect run_command(args, input: input) == CommandResult { stdout: "{expected}\n" }
+  })
+}
+
+test "the porch's packing is given in sixteenths" with scenarios {
+  input = """
+    units in
+    rise 6 to 7 3/4
+    going 10 to 12
+    level Path: height -40
+    flight Front: length 36, finish 1
+    level Turn: height -13 1/8, pack 1, finish 1
+    flight Side: length 21 1/2, finish 1
+    level Porch: height 9 1/4, finish 3/4
+    """
+  expect_tables("--tape", input, """
+    1 workable layout, in inches (~ means rounded)
+
+    Layout  Steps    Rise   Going  Thickest packing  Range of rise
+    1       4 + 3  ~7 1/8  10 3/4            ~11/16  only ~7 1/8
+
+    Layout 1: 7 steps of exactly 7 1/7 in, going 10 3/4, stride ~25 1/16
+
+    Level   Height  Packing  Finish   Finished
+    Path       -40        0       0        -40
+    Turn   -13 1/8   ~11/16       1  ~-11 7/16
+    Porch    9 1/4        0     3/4         10
+
+    Flight  Steps  Length  Available
+    Front       4  32 1/4         36
+    Side        3  21 1/2     21 1/2
+
+    Marks, to the nearest 1/16 in. Heights are from the baseline.
+
+    Flight  Step  Structure   Finished   Along
+    Front      1    -33 7/8    -32 7/8       0
+               2  -26 11/16  -25 11/16  10 3/4
+               3   -19 9/16   -18 9/16  21 1/2
+               4   -12 7/16   -11 7/16  32 1/4  Turn
+    Side       5    -5 5/16    -4 5/16       0
+               6      1 7/8      2 7/8  10 3/4
+               7      9 1/4         10  21 1/2  Porch
+    """)
+}
+
+test "any layout can be shown, to half a millimetre" with scenarios {
+  input = """
+    rise 150 to 190
+    going 230 to 300
+    stride 580 to 650
+    marks 0.5
+    level Hall: height 0, finish 20
+    flight Lower: length 2250, finish 25
+    level Half landing: height 1385, pack 15, finish 22
+    flight Upper: length 1950, finish 25
+    level First floor: height 2630, pack 5, finish 12
+    """
+  expect_tables("--tape --layout 2", input, """
+    2 workable layouts, in millimetres (~ means rounded)
+
+    Layout  Steps  Rise  Going  Thickest packing  Range of rise
+    1       8 + 7  ~175    265             ~11.5  ~175 to ~175
+    2       9 + 8  ~154  278.5                ~1  ~154 to ~154.5
+
+    Layout 2: 17 steps of exactly 154 4/17 mm, going 278.5, stride ~587
+
+    Level         Height  Packing  Finish  Finished
+    Hall               0        0      20        20
+    Half landing    1385       ~1      22     ~1408
+    First floor     2630        0      12      2642
+
+    Flight  Steps  Length  Available
+    Lower       9    2228       2250
+    Upper       8  1949.5       1950
+
+    Marks, to the nearest 0.5 mm. Heights are from the baseline.
+
+    Flight  Step  Structure  Finished   Along
+    Lower      1        149       174       0
+               2      303.5     328.5   278.5
+               3      457.5     482.5     557
+               4        612       637   835.5
+               5        766       791    1114
+               6      920.5     945.5  1392.5
+               7     1074.5    1099.5    1671
+               8       1229      1254  1949.5
+               9       1386      1408    2228  Half landing
+    Upper     10     1537.5    1562.5       0
+              11     1691.5    1716.5   278.5
+              12       1846      1871     557
+              13       2000      2025   835.5
+              14     2154.5    2179.5    1114
+              15     2308.5    2333.5  1392.5
+              16       2463      2488    1671
+              17       2630      2642  1949.5  First floor
+    """)
+}
+
+test "the columns that repeat the file aren't rounded, and nor is the exact rise" with scenarios {
+  input = """
+    units in
+    rise 6 1/2 to 7 1/2
+    going 10.2 to 11
+    level Yard: height -21 3/32
+    flight Low: length 20.4, finish 1
+    level Step: height -0.72, pack 1/2, finish 0.7
+    flight High: length 14.3, finish 1
+    level Deck: height 13 1/16, finish 1
+    """
+  expect_tables("--tape", input, """
+    1 workable layout, in inches (~ means rounded)
+
+    Layout  Steps     Rise     Going  Thickest packing  Range of rise
+    1       3 + 2  ~7 1/16  ~10 3/16                ~0  only ~7 1/16
+
+    Layout 1: 5 steps of exactly 7 1/32 in, going ~10 3/16, stride ~24 1/4
+
+    Level    Height  Packing  Finish   Finished
+    Yard   -21 3/32        0       0  ~-21 1/16
+    Step      -0.72       ~0     0.7          0
+    Deck    13 1/16        0       1    14 1/16
+
+    Flight  Steps    Length  Available
+    Low         3   ~20 3/8       20.4
+    High        2  ~10 3/16       14.3
+
+    Marks, to the nearest 1/16 in. Heights are from the baseline.
+
+    Flight  Step  Structure  Finished    Along
+    Low        1   -15 1/16  -14 1/16        0
+               2         -8        -7  10 3/16
+               3     -11/16         0   20 3/8  Step
+    High       4     6 1/16    7 1/16        0
+               5    13 1/16   14 1/16  10 3/16  Deck
+    """)
+}
+
+test "a coarse graduation rounds a midway height up, below the baseline too" with scenarios {
+  input = """
+    rise 160 to 200
+    going 220 to 260
+    marks 5
+    level Cellar: height -1062.5
+    flight Low: length 700
+    level Turn: height -539, pack 30
+    flight High: length 700
+    level Hall: height -12.5, pack 10
+    """
+  expect_tables("--tape", input, """
+    1 workable layout, in millimetres (~ means rounded)
+
+    Layout  Steps  Rise  Going  Thickest packing  Range of rise
+    1       3 + 3   175    240                ~0  175 to ~175
+
+    Layout 1: 6 steps of exactly 175 mm, going 240, stride 590
+
+    Level    Height  Packing  Finish  Finished
+    Cellar  -1062.5        0       0    ~-1060
+    Turn       -539       ~0       0     ~-535
+    Hall      -12.5        0       0      ~-10
+
+    Flight  Steps  Length  Available
+    Low         3     480        700
+    High        3     480        700
+
+    Marks, to the nearest 5 mm. Heights are from the baseline.
+
+    Flight  Step  Structure  Finished  Along
+    Low        1       -885      -885      0
+               2       -710      -710    240
+               3       -535      -535    480  Turn
+    High       4       -360      -360      0
+               5       -185      -185    240
+               6        -10       -10    480  Hall
+    """)
+}
