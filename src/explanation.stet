@@ -2,25 +2,27 @@
 import unicode
 import ./conflicts { Conflict, Misfit }
 import ./fraction { Interval, Positive }
-import ./rounding
+import ./rounding { Precision }
 import ./search
 import ./stairs { Stair }
 
-pub fn explain(stair: Stair, conflict: Conflict) -> Text {
+pub fn explain(stair: Stair, conflict: Conflict, asked: Precision) -> Text {
   match conflict {
     :limits => "no layout works: no rise and going within your limits make up the stride."
     :misfits(misfits) => {
-      places = places_for(misfits.flat_map(misfit => ranges_shown(stair, misfit)))
-      reasons = misfits.map(misfit => explain_misfit(stair, misfit, places))
+      ranges = misfits.flat_map(misfit => ranges_shown(stair, misfit))
+      precision = precision_for(stair, ranges, asked)
+      reasons = misfits.map(misfit => explain_misfit(stair, misfit, precision))
       "no layout works.\n\n{reasons.join("\n")}"
     }
-    :disagreement(flights) => explain_disagreement(stair, flights)
+    :disagreement(flights) => explain_disagreement(stair, flights, asked)
   }
 }
 
-// One count of places serves a whole message, so this needs every range of rise that's in it.
-fn places_for(ranges: [Interval]) -> Size {
-  rounding.places_for(ranges.flat_map(range => [range.low, range.high]))
+// One precision serves a whole message, so this needs every range of rise that's in it.
+fn precision_for(stair: Stair, ranges: [Interval], asked: Precision) -> Precision {
+  rises = ranges.flat_map(range => [range.low, range.high])
+  rounding.precision_for(rises, asked, stair.ruler.graduation)
 }
 
 // The ranges of rise that `explain_misfit` prints.
@@ -30,17 +32,17 @@ fn ranges_shown(stair: Stair, misfit: Misfit) -> List<Interval> {
     + [search.comfortable_rises(stair.limits)]
 }
 
-fn explain_misfit(stair: Stair, misfit: Misfit, places: Size) -> Text {
+fn explain_misfit(stair: Stair, misfit: Misfit, precision: Precision) -> Text {
   flight = stair.flights[misfit.flight]
   ruler = stair.ruler
   reason: Text = match misfit.reason {
     :no_climb => "has nothing to climb once the finishes are laid."
     :between_counts(too_many) => {
-      comfortable = ruler.show_interval(search.comfortable_rises(stair.limits), :places(places))
+      comfortable = ruler.show_interval(search.comfortable_rises(stair.limits), precision)
       var text = "has no whole count of steps with a rise of {comfortable}."
       for miss in near_misses(stair, misfit.flight, too_many) {
         steps = miss.count.with_noun("step", "steps")
-        text.add("\n  {steps}: {ruler.show_interval(miss.rises, :places(places))}")
+        text.add("\n  {steps}: {ruler.show_interval(miss.rises, precision)}")
       }
 
       text
@@ -73,18 +75,14 @@ fn count_range(fewest: Int, most: Int) -> Text {
   if fewest == most { most.with_noun("step", "steps") } else { "{fewest} to {most} steps" }
 }
 
-fn explain_disagreement(stair: Stair, flights: [Int]) -> Text {
+fn explain_disagreement(stair: Stair, flights: [Int], asked: Precision) -> Text {
   separate = flights.map(flight => search.plans(stair.section(flight, flight)))
-  places = places_for(separate.flat_map(plans => plans.map(plan => plan.rises)))
+  precision = precision_for(stair, separate.flat_map(plans => plans.map(plan => plan.rises)), asked)
   var rows: List<List<Text>> = [["Flight", "Steps", "Range of rise"]]
   for position, plans in take separate {
     for index, plan in plans {
       name = if index == 0 { stair.flights[flights[position]].name } else { "" }
-      rows.push([
-        name,
-        "{plan.steps_in(0)}",
-        stair.ruler.show_interval(plan.rises, :places(places)),
-      ])
+      rows.push([name, "{plan.steps_in(0)}", stair.ruler.show_interval(plan.rises, precision)])
     }
   }
 

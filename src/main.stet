@@ -69,7 +69,7 @@ fn answer(
   // The search could use up its memory before it reached a flight that can never be built.
   workable = if conflicts.any_fails_alone(stair) { [] } else { layouts.solve(stair) }
   if workable.is_empty() {
-    fail Failure.no_layout(explanation.explain(stair, conflicts.diagnose(stair)))
+    fail Failure.no_layout(explanation.explain(stair, conflicts.diagnose(stair), precision))
   }
 
   chosen = workable.get(number - 1)

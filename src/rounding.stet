@@ -1,5 +1,5 @@
 // Rounds lengths for printing, and chooses enough places to tell close ones apart.
-import ./fraction { Fraction, is_nearest }
+import ./fraction { Fraction, Positive, is_nearest }
 import ./lengths { ticks_per_unit }
 
 pub const usual_places = 3
@@ -17,12 +17,27 @@ pub fn round(ticks: Fraction, places: Size) -> i128 {
   (2 * i128(ticks.numerator) * 10.pow(places) + width).floor_div(2 * width)
 }
 
+// Returns what to round a failure's rises to, so that no two look the same. That's the precision
+// that was asked for, or else enough decimal places.
+pub fn precision_for(values: [Fraction], asked: Precision, graduation: Positive) -> Precision {
+  match asked {
+    :places(least) => :places(places_for(values, least))
+    :graduation if are_told_apart(values, value => value.round_to(graduation)) => :graduation
+    :graduation => :places(places_for(values, places_as_fine_as(graduation)))
+  }
+}
+
+// A graduation can be finer than a thousandth, but no finer than a tick, which is 0.000125.
+fn places_as_fine_as(graduation: Positive) -> Size {
+  if graduation >= ticks_per_unit / 10.pow(usual_places) { usual_places } else { 4 }
+}
+
 // Each count of places is tried on all of the values, since two that are told apart at one count
 // can meet again at the next, as 0.00049 and 0.00051 do. No rise has a denominator above 8,000,000,
 // so 18 places always do, and the power of ten fits in an Int.
-pub fn places_for(values: [Fraction]) -> Size {
-  claim result >= usual_places and are_told_apart(values, result)
-  claim every fewer in usual_places..result { not are_told_apart(values, fewer) }
+pub fn places_for(values: [Fraction], least: Size = usual_places) -> Size {
+  claim result >= least and are_told_apart(values, value => round(value, result))
+  claim every fewer in least..result { not are_told_apart(values, value => round(value, fewer)) }
 
   // The greater of two always looks the greater, even if one of them is printed exactly.
   claim every a in values {
@@ -35,15 +50,15 @@ pub fn places_for(values: [Fraction]) -> Size {
     }
   }
 
-  var places = usual_places
-  while not are_told_apart(values, places) { places += 1 }
+  var places = least
+  while not are_told_apart(values, value => round(value, places)) { places += 1 }
   places
 }
 
-fn are_told_apart(values: [Fraction], places: Size) -> Bool {
+fn are_told_apart(values: [Fraction], rounded: fn(Fraction) -> i128) -> Bool {
   claim result == every a in values {
     every b in values {
-      if round(a, places) == round(b, places) { a.is_at_most(b) }
+      if rounded(a) == rounded(b) { a.is_at_most(b) }
     }
   }
 
@@ -51,14 +66,14 @@ fn are_told_apart(values: [Fraction], places: Size) -> Bool {
   for index, value in values {
     // Each number that's been rounded to leads back to the one value that gave it.
     invariant every earlier in values[..index] {
-      seen.get(round(earlier, places)) is some(kept)
+      seen.get(rounded(earlier)) is some(kept)
         and kept.is_at_most(earlier)
         and earlier.is_at_most(kept)
     }
 
-    invariant every rounded, kept in seen { values.has(kept) and round(kept, places) == rounded }
+    invariant every number, kept in seen { values.has(kept) and rounded(kept) == number }
 
-    first = seen.get_or_insert(round(value, places), value)
+    first = seen.get_or_insert(rounded(value), value)
     if not (first.is_at_most(value) and value.is_at_most(first)) { return false }
   }
 

@@ -40,3 +40,15 @@ test "close values are printed apart and in order, to any count of places" (seed
 
   expect paper.check_rises(quoted) == places
 }
+
+test "graduations are used unless two different values share one" {
+  expect precision_for([], :graduation, 500) == :graduation
+  expect precision_for([Fraction(1, 3), Fraction(2, 6)], :graduation, 500) == :graduation
+  expect precision_for([Fraction(249), Fraction(250)], :graduation, 500) == :graduation
+  expect precision_for([Fraction(250), Fraction(749)], :graduation, 500) == :places(3)
+}
+
+test "the places that stand in for a graduation are no coarser than it is" {
+  expect precision_for([Fraction(9), Fraction(13)], :graduation, 9) == :places(3)
+  expect precision_for([Fraction(7, 2), Fraction(5)], :graduation, 7) == :places(4)
+}

@@ -1,6 +1,7 @@
 // These tests run the real main, with --tape, on a simulated machine.
 import server/scenarios { CommandResult, run_command }
 import ./main
+import ./paper { blanks }
 
 fn with_tool(scene: fn()) { scenarios.run(main.main, autostart: false, scene) }
 
@@ -181,4 +182,116 @@ test "a coarse graduation rounds a midway height up, below the baseline too" wit
                5       -185      -185    240
                6        -10       -10    480  Hall
     """)
+}
+
+// Returns the reason that's given with --tape for a stair that has no layout.
+fn reason_for(input: Str) -> Text {
+  run = run_command("--tape", input: input)
+  expect run.exit_code == 1 and run.stdout == ""
+  blanks(run.stderr, "equal-steps: _\nTry --remedies.\n")[0]
+}
+
+const disagreeing = """
+  units in
+  rise 6 1/2 to 7 3/4
+  going 10 to 11
+  level Path: height 0
+  flight Lower: length 60
+  level Turn: height 34
+  flight Upper: length 60
+  level Door: height 71 1/4
+  """
+
+test "flights that disagree have their rises in sixteenths" with scenarios {
+  with_tool(() => {
+    expect reason_for(disagreeing) == """
+      no layout works: flights 'Lower' and 'Upper' disagree.
+
+      On its own, each could have:
+
+      Flight  Steps  Range of rise
+      Lower       5  only ~6 13/16
+      Upper       5  only ~7 7/16
+
+      They have no rise in common.
+      """
+  })
+}
+
+fn one_flight(settings: Str, length: Str, top: Str) -> Text {
+  """
+    {settings.replace("; ", "\n")}
+    level Hall: height 0
+    flight Main: length {length}
+    level Gallery: height {top}
+    """
+}
+
+test "a flight that falls between two counts has its rises rounded" with scenarios {
+  with_tool(() => {
+    input = one_flight("rise 170 to 185; going 230 to 300; marks 0.5", "3000", "1142")
+    expect reason_for(input) == """
+      no layout works.
+
+      Flight 'Main' has no whole count of steps with a rise of 170 to 185.
+        6 steps: only ~190.5
+        7 steps: only ~163
+      """
+    expect reason_for(input.replace("170 to", "170.1 to")).contains("a rise of ~170 to 185.")
+  })
+}
+
+test "the two lengths of a flight that's too short aren't rounded" with scenarios {
+  with_tool(() => {
+    expect reason_for(one_flight("rise 150 to 190; going 230.2 to 300", "230.1", "340"))
+      .ends_with("Flight 'Main' needs a length of 231 for 2 steps, but has 230.1.")
+  })
+}
+
+test "rises that share a graduation are given in decimals" with scenarios {
+  with_tool(() => {
+    expect reason_for("""
+      units in
+      rise 7 to 7 1/2
+      going 10 to 11
+      level Path: height 0
+      flight Lower: length 130
+      level Turn: height 77 5/8
+      flight Upper: length 130
+      level Door: height 162 1/4
+      """)
+      .contains("Lower      11  only ~7.057\nUpper      12  only ~7.052\n")
+  })
+}
+
+test "a rise that would round to a limit is given in decimals, with the rest" with scenarios {
+  with_tool(() => {
+    expect reason_for(one_flight("rise 180 to 190; going 230 to 300", "1000", "571"))
+      .ends_with("of 180 to 190.\n  3 steps: only ~190.333\n  4 steps: only 142.75")
+  })
+}
+
+test "the ends of a range in a failure don't look the same" with scenarios {
+  with_tool(() => {
+    expect reason_for(one_flight("rise 180 to 190; going 230 to 300", "1000", "600, pack 1"))
+      .ends_with("3 steps: 200 to ~200.333\n  4 steps: 150 to 150.25")
+  })
+}
+
+test "those decimals are within half a graduation, however fine it is" with scenarios {
+  with_tool(() => {
+    input = """
+      rise 170 to 185
+      going 230 to 300
+      marks 0.0005
+      level Hall: height 0
+      flight Lower: length 1000
+      level Turn: height 525.00125
+      flight Upper: length 1000
+      level Top: height 1050.003
+      """
+    expect run_command("", input: input).stderr
+      .contains("only ~175\nUpper       3  only ~175.001\n")
+    expect reason_for(input).contains("only ~175.0004\nUpper       3  only ~175.0006\n")
+  })
 }
