@@ -2,6 +2,7 @@ import random { Rng }
 import server/scenarios { run_command }
 import ./drawn
 import ./full_model { Rise, Way }
+import ./lengths { Ruler }
 import ./main
 import ./paper { Quoted, blanks, exact, range_ends }
 import ./samples { house_limits, roomy_stair }
@@ -253,9 +254,9 @@ fn check_misfits(
 }
 
 // Types a stair into the real main, checks all of its message, and returns what kind it was.
-fn check_message(stair: Stair, edit rng: Rng) -> List<Text> {
+fn check_message(stair: Stair, edit rng: Rng, tape: Bool = false) -> List<Text> {
   flights = List.filled_by(stair.flights.size, flight => flight)
-  run = run_command("", input: typist.file(stair, edit rng))
+  run = run_command(if tape { "--tape" } else { "" }, input: typist.file(stair, edit rng))
   if full_model.can_build(stair, flights) {
     expect run.exit_code == 0
     return []
@@ -278,8 +279,15 @@ fn check_message(stair: Stair, edit rng: Rng) -> List<Text> {
     check_misfits(stair, failing, blocks, edit quoted)
   }
 
-  places = paper.check_rises(quoted)
-  kinds + ["{places} places, {if failing.is_empty() { "together" } else { "alone" }}"]
+  if quoted.is_empty() { return kinds }
+
+  precision = if tape {
+    paper.check_taped_rises(stair.ruler, quoted)
+  } else {
+    "{paper.check_rises(quoted)} places"
+  }
+
+  kinds + ["{precision}, {if failing.is_empty() { "together" } else { "alone" }}"]
 }
 
 fn check_failure(seed: u64) -> List<Text> {
@@ -320,6 +328,30 @@ test "the close stairs reach each count of places" with scenarios {
     for seed in 0..500 { seen.extend(check_close_failure(u64(seed))) }
     for places in 3..=6 {
       expect seen.has("{places} places, alone") and seen.has("{places} places, together")
+    }
+  })
+}
+
+// The graduations go from well under a thousandth to over half of a rise in inches.
+fn check_taped_failure(seed: u64) -> List<Text> {
+  var rng = random.new(seed)
+  stair = if rng.chance(0.5) { drawn.stair(0.2, edit rng) } else { drawn.close_stair(edit rng) }
+  graduation = [1, 2, 4, 7, 8, 125, 500, 800, 4000, 40_000][rng.below(10)]
+  check_message(Stair { ..stair, ruler: Ruler { ..stair.ruler, graduation } }, edit rng, tape: true)
+}
+
+test "with --tape, a failure says the same, in graduations unless two rises share one" (seed: u64)
+    with scenarios {
+  scenarios.run(main.main, autostart: false, () => { _ = check_taped_failure(seed) })
+}
+
+test "the drawn stairs reach each way of giving rises with --tape" with scenarios {
+  scenarios.run(main.main, autostart: false, () => {
+    var seen = Set<Text>()
+    for seed in 0..500 { seen.extend(check_taped_failure(u64(seed))) }
+    expect seen.has("too long")
+    for precision in ["graduations", "3 places", "4 places", "5 places"] {
+      expect seen.has("{precision}, alone") and seen.has("{precision}, together")
     }
   })
 }

@@ -85,16 +85,20 @@ pub fn shows_range(cell: Str, low: Rise, high: Rise) -> Bool {
   range_ends(cell, low, high).all(end => shows(end.cell, end.rise.parts, end.rise.scale))
 }
 
-// Checks all of the rises in one failure, and returns the places that they need.
-pub fn check_rises(quoted: [Quoted]) -> Int {
-  // As the builder reads them, they're in their true order, and equal only if they really are.
+// As the builder reads them, they're in their true order, and equal only if they really are.
+fn check_order(quoted: [Quoted]) {
   for a in quoted {
     for b in quoted {
       expect a.rise.is_below(b.rise) == (read_rise(a.cell) < read_rise(b.cell))
     }
   }
+}
 
-  var places = 3
+// Checks all of the rises in one failure, and returns the places that they need.
+pub fn check_rises(quoted: [Quoted], least_places: Int = 3) -> Int {
+  check_order(quoted)
+
+  var places = least_places
   while quoted.any(a => quoted.any(b => are_confused(a.rise, b.rise, places))) { places += 1 }
 
   for Quoted { cell, rise } in quoted {
@@ -108,6 +112,27 @@ pub fn check_rises(quoted: [Quoted]) -> Int {
   }
 
   places
+}
+
+// Checks all of the rises in one failure with --tape, and returns how they're given.
+pub fn check_taped_rises(ruler: Ruler, quoted: [Quoted]) -> Text {
+  check_order(quoted)
+  for Quoted { cell, rise } in quoted {
+    error = read_rise(cell) * rise.scale - i128(rise.parts) * 10.pow(18)
+    reach = if cell.starts_with("~") { i128(ruler.graduation) * rise.scale * 10.pow(18) } else { 0 }
+    expect 2 * error.abs() <= reach
+  }
+
+  if not quoted.any(a => quoted.any(b => share_a_graduation(ruler, a.rise, b.rise))) {
+    for Quoted { cell, rise } in quoted { expect cell == on_tape(ruler, rise) }
+    return "graduations"
+  }
+
+  "{check_rises(quoted, if ruler.graduation < exact("0.001") { 4 } else { 3 })} places"
+}
+
+fn share_a_graduation(ruler: Ruler, a: Rise, b: Rise) -> Bool {
+  a.is_below(b) and nearest_graduation(ruler, a) == nearest_graduation(ruler, b)
 }
 
 // In ticks, to 18 places.
