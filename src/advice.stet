@@ -36,7 +36,8 @@ fn action(stair: Stair, change: Change, ticks: Int) -> Text {
   }
 }
 
-// The line of the mended stair's file that the change is in.
+// The line of the mended stair's file that the change is in. It's exact even with --tape, since it
+// has to work as it's printed.
 fn new_line(mended: Stair, change: Change) -> Text {
   ruler = mended.ruler
   match change {

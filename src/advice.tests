@@ -217,7 +217,11 @@ fn follow_each_remedy(seed: u64) -> List<Text> {
   file = typist.file(stair, edit rng)
   run = run_command("--remedies", input: file)
   expect run.exit_code == if remedy_model.can_build(stair) { 0 } else { 1 }
-  if run.exit_code == 0 or run.stdout == "No remedy found.\n" { return [] }
+  if run.exit_code == 0 { return [] }
+
+  taped = run_command("--remedies --tape", input: file)
+  expect taped.exit_code == 1 and taped.stdout == run.stdout
+  if run.stdout == "No remedy found.\n" { return [] }
 
   blocks = run.stdout.split_text("\n\n")
   expect blocks[0] == "Any one of these would give a layout:" and blocks.size > 1

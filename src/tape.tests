@@ -295,3 +295,45 @@ test "those decimals are within half a graduation, however fine it is" with scen
     expect reason_for(input).contains("only ~175.0004\nUpper       3  only ~175.0006\n")
   })
 }
+
+test "--tape can be given with --remedies" with scenarios {
+  with_tool(() => {
+    run = run_command("--tape --remedies", input: disagreeing)
+    expect run.exit_code == 1 and run.stderr == "equal-steps: {reason_for(disagreeing)}\n"
+    expect run.stdout == """
+      Any one of these would give a layout:
+
+      1. pack 'Turn' 1 5/8 more; steps 5 + 5
+        level Turn: height 34, pack 1 5/8, finish 0
+
+      2. cut 'Turn' by 5 1/2; steps 4 + 6
+        level Turn: height 28 1/2, pack 5 1/2, finish 0
+
+      """
+  })
+}
+
+test "a remedy's lines aren't rounded, so that they can be typed in" with scenarios {
+  with_tool(() => {
+    input = disagreeing.replace("height 34", "height 34.01, pack 0.02")
+    expect run_command("--tape --remedies", input: input).stdout
+      .contains("\n  level Turn: height 34.01, pack 1.645, finish 0\n")
+  })
+}
+
+test "a refusal isn't rounded" with scenarios {
+  with_tool(() => {
+    input = """
+      units in
+      rise 7.01 to 7 3/4
+      going 10 to 11
+      level Path: height 0
+      flight Stone: length 60, finish 7.02
+      level Door: height 29
+      """
+    expect run_command("--tape", input: input) == CommandResult {
+      exit_code: 2,
+      stderr: "equal-steps: flight 'Stone' has a finish of 7.02, which is thicker than the lowest rise, 7.01\n",
+    }
+  })
+}
