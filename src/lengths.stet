@@ -1,5 +1,5 @@
 // Reads and prints lengths. A length is held as a whole number of ticks.
-import ./fraction { Fraction, Interval }
+import ./fraction { Fraction, Interval, is_nearest }
 import ./rounding { Precision, usual_precision }
 
 // Both a thousandth and a sixty-fourth are a whole number of ticks.
@@ -90,6 +90,16 @@ pub fn Ruler.show_fraction(self, ticks: Fraction, precision: Precision = usual_p
 }
 
 fn Ruler.show_to_graduation(self, ticks: Fraction) -> Text {
+  claim any mark: Int {
+    is_nearest(mark, @graduation, ticks.numerator, ticks.denominator)
+      and result
+        == if ticks.numerator % (@graduation * ticks.denominator) == 0 {
+          @show(mark)
+        } else {
+          "~{@show(mark)}"
+        }
+  }
+
   nearest = ticks.round_to(@graduation)
   if nearest * ticks.denominator == ticks.numerator { @show(nearest) } else { "~{@show(nearest)}" }
 }

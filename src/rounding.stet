@@ -1,4 +1,6 @@
 // Rounds lengths for printing, and chooses enough places to tell close ones apart.
+part proofs/rounding
+
 import ./fraction { Fraction, Positive, is_nearest }
 import ./lengths { ticks_per_unit }
 
@@ -20,10 +22,46 @@ pub fn round(ticks: Fraction, places: Size) -> i128 {
 // Returns what to round a failure's rises to, so that no two look the same. That's the precision
 // that was asked for, or else enough decimal places.
 pub fn precision_for(values: [Fraction], asked: Precision, graduation: Positive) -> Precision {
+  claim if asked is :places(least) { result == :places(places_for(values, least)) }
+
+  // Graduations are given up only if two different values would share one.
+  claim if asked is :graduation {
+    (result is :graduation) == every a in values {
+      every b in values {
+        if not b.is_at_most(a) { a.round_to(graduation) != b.round_to(graduation) }
+      }
+    }
+  }
+
+  // The greater of two always looks the greater.
+  claim every a in values {
+    every b in values {
+      if not b.is_at_most(a) {
+        match result {
+          :graduation => a.round_to(graduation) < b.round_to(graduation)
+          :places(places) => look_in_order(a, b, places)
+        }
+      }
+    }
+  } by {
+    if result is :graduation and a.is_at_most(b) {
+      nearest_keeps_order(a, b, graduation, a.round_to(graduation), b.round_to(graduation))
+    }
+  }
+
+  // Decimals that stand in for graduations are within half of one too.
+  claim if asked is :graduation and result is :places(places) {
+    every value in values { is_within_half(value, places, graduation) }
+  }
+
   match asked {
     :places(least) => :places(places_for(values, least))
     :graduation if are_told_apart(values, value => value.round_to(graduation)) => :graduation
-    :graduation => :places(places_for(values, places_as_fine_as(graduation)))
+    :graduation => {
+      places = places_for(values, places_as_fine_as(graduation))
+      prove graduation * 10.pow(places) >= ticks_per_unit
+      :places(places)
+    }
   }
 }
 
@@ -37,22 +75,34 @@ fn places_as_fine_as(graduation: Positive) -> Size {
 // so 18 places always do, and the power of ten fits in an Int.
 pub fn places_for(values: [Fraction], least: Size = usual_places) -> Size {
   claim result >= least and are_told_apart(values, value => round(value, result))
-  claim every fewer in least..result { not are_told_apart(values, value => round(value, fewer)) }
+  claim every fewer: Size {
+    if least <= fewer < result { not are_told_apart(values, value => round(value, fewer)) }
+  }
 
-  // The greater of two always looks the greater, even if one of them is printed exactly.
+  // The greater of two always looks the greater.
   claim every a in values {
     every b in values {
-      if not b.is_at_most(a) {
-        round(a, result) < round(b, result)
-          and round(a, result) * b.denominator * ticks_per_unit < b.numerator * 10.pow(result)
-          and a.numerator * 10.pow(result) < round(b, result) * a.denominator * ticks_per_unit
-      }
+      if not b.is_at_most(a) { look_in_order(a, b, result) }
     }
   }
 
   var places = least
   while not are_told_apart(values, value => round(value, places)) { places += 1 }
   places
+}
+
+// Whether `a` looks less than `b` at these places, even if one of them is printed exactly.
+pub spec fn look_in_order(a: Fraction, b: Fraction, places: Size) -> Bool {
+  round(a, places) < round(b, places)
+    and round(a, places) * b.denominator * ticks_per_unit < b.numerator * 10.pow(places)
+    and a.numerator * 10.pow(places) < round(b, places) * a.denominator * ticks_per_unit
+}
+
+// Whether the value, rounded to these places, is within half a graduation of the truth.
+pub spec fn is_within_half(value: Fraction, places: Size, graduation: Positive) -> Bool {
+  error =
+    round(value, places) * value.denominator * ticks_per_unit - value.numerator * 10.pow(places)
+  2 * error.abs() <= graduation * value.denominator * 10.pow(places)
 }
 
 fn are_told_apart(values: [Fraction], rounded: fn(Fraction) -> i128) -> Bool {
