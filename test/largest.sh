@@ -17,6 +17,10 @@ grep -Eq '^ +2939 +499630 ' out
 grep -Eq '^ +2940 +499801 ' out
 grep -Eq '^ +5880 +999601 +999601 +[0-9]+ +Top$' out
 
+kilometre_stair 1 | "$PROGRAM" --tape > taped
+grep -q ' only ~170$' taped
+[ "$(sed -n '/^Marks/,$p' taped)" = "$(sed -n '/^Marks/,$p' out)" ]
+
 code=0
 kilometre_stair 12 | "$PROGRAM" 2> err || code=$?
 [ "$code" = 1 ]
@@ -36,6 +40,9 @@ long_flights() {
 long_flights 400000 | "$PROGRAM" > out
 grep -q '^199,801 workable layouts' out
 
+long_flights 400000 | "$PROGRAM" --tape --list 199801 > out
+grep -Eq '^199801 +200000 \+ 200000 +1 ' out
+
 code=0
 long_flights 400000.001 | "$PROGRAM" 2> err || code=$?
 [ "$code" = 1 ]
@@ -43,6 +50,12 @@ grep -q "flights 'F' and 'G' disagree" err
 
 # No two of its 399,601 rises look the same.
 [ "$(awk '/ only / { print $NF }' err | tr -d '~' | sort -u | wc -l)" -eq 399601 ]
+
+# Many of them share a graduation, so --tape gives the same decimals.
+code=0
+long_flights 400000.001 | "$PROGRAM" --tape 2> taped || code=$?
+[ "$code" = 1 ]
+cmp err taped
 
 code=0
 long_flights 400000.001 | "$PROGRAM" --remedies > out 2> err || code=$?
@@ -84,6 +97,10 @@ grep -q 'a finish of 1000000, which is thicker than the lowest rise, 1$' err
 
 sed '/^flight/s/finish 1000000/finish 1/' extreme | "$PROGRAM" > out
 grep -q '^11 workable layouts' out
+
+sed '/^flight/s/finish 1000000/finish 1/' extreme | "$PROGRAM" --tape > out
+grep -q '^11 workable layouts' out
+grep -q ', going ~0, stride ~0$' out
 
 # The longest that a flight can need to be.
 cat > longest <<END
