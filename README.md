@@ -7,6 +7,7 @@
     out/equal-steps examples/house.stair --layout 2    # mark out another layout
     out/equal-steps --list 50 < examples/porch.stair   # in inches, listing up to 50 and not 10
     out/equal-steps examples/tower.stair --remedies    # say what would mend a stair with no layout
+    out/equal-steps examples/porch.stair --tape        # show lengths as your tape reads them
 
 ## Describing a stair
 Give your limits, and then the levels and flights in turn, from the bottom up. This is examples/house.stair:
@@ -101,6 +102,22 @@ A `~` marks a rise that's rounded. If two rises in the message would round to th
 
 It exits with 0 if there's a layout, 1 if there's none, 2 for a mistake in the input or the options, and 3 if it couldn't finish. Pitch and headroom aren't checked, and it knows no building code.
 
+## Lengths as your tape reads them
+With `--tape`, each length that the program works out is shown to the nearest graduation, written as the marks are. That's every rise and range of rise, going, stride, packing, finished height and flight's length, in a failure too. For examples/porch.stair, the landing's packing of `~0.696` becomes `~11/16`:
+
+```
+Level   Height  Packing  Finish   Finished
+Path       -40        0       0        -40
+Turn   -13 1/8   ~11/16       1  ~-11 7/16
+Porch    9 1/4        0     3/4         10
+```
+
+Each is rounded from its own true value, so a row may not seem to add up. It has a `~` unless it's exactly on a graduation, and one that's midway goes to the higher. `only` still means that a range holds just one rise, so a layout with a narrow range can show `~175 to ~175`.
+
+The Height, Finish and Available columns stay as they are. So do the rise in `7 steps of exactly 7 1/7 in`, the marking table, the two lengths for a flight that's too short, refusals, and the lines of a remedy, which have to work as they're printed. `--tape` goes with any other option, and changes no layout, mark or exit code.
+
+If two different rises in a failure would round to the same graduation, you couldn't see why it fails. All the rises in that message are then given in decimals, as they are without `--tape`, but to four places at least if your marks are finer than 0.001.
+
 ## Mending a stair that has no layout
 With `--remedies`, the reason is followed by what to change, on standard output. The exit code is still 1. This is for examples/tower.stair:
 
@@ -145,7 +162,11 @@ These are proved of a failure. src/agreement.stet says what it means for flights
 - Otherwise, if any flights fail on their own, just those are named, each with a true reason. The counts of steps that it's said to need are exactly those that climb it comfortably. The length that it's said to need is the least that would do, before that's rounded up to a graduation.
 - Otherwise two or more flights are named. They can't be built with one step height, and could be if any one of them were left out.
 - The test behind "no rise in common" is true just when the named flights couldn't share a rise even with landings of their own.
-- Of the rises that the places are chosen for, the greater of two always gets the greater number, whether both are rounded or one is exact. No fewer places, from three up, would round them all apart. Gathering a message's rises and writing their digits are only tested.
+- Of the rises that the places are chosen for, the greater of two always gets the greater number, whether both are rounded or one is exact. No fewer places, from three up (or four, for `--tape` with marks finer than 0.001), would round them all apart. Gathering a message's rises and writing their digits are only tested.
+
+These are proved of `--tape`.
+- A length that's rounded to a graduation gets the nearest, or the higher if it's midway, and has a `~` just when it isn't exactly on one.
+- Of the rises that are gathered from a failure, the greater of two always gets the greater number. They're given in decimals only if two different ones would share a graduation, and those decimals are within half a graduation too.
 
 These are proved of the remedies. src/remedy_rules.stet says what a remedy is, and gives its bounds.
 - The stair has a layout once a remedy's changes are made, and each of those changes is within its bounds.
@@ -159,6 +180,7 @@ These are only tested:
 - **The choices among what's workable:** which rise, going and packing a layout gets, and which group is named if several disagree. These are compared with the slow solver.
 - **The printed remedies.** Drawn stairs' remedies are typed back into their files. Each file has to be accepted and give the printed steps, its lines have to change just what the words say, and it has to fail with a graduation less of any amount.
 - **The choices among remedies:** their order, leaving out repeats, and how the landings share a change between them. These are compared with a slow search that tries every amount, on stairs of up to 4 flights.
+- **What `--tape` rounds, and that it changes nothing else.** Drawn stairs are run with and without it. Each length that's worked out has to be the slow solver's, to the nearest graduation, and the rest of the tables, the remedies and the exit code have to be the same. Failures are read back as above, with graduations from 1/8000 of the unit to 5 units.
 - The exit codes, and stopping when there are too many counts of steps to try. A flight that fails on its own is named even then.
 
 Overflow is checked as the program runs, so it would stop the program, and not give a wrong answer. That it doesn't happen is only tested, on a few stairs with the largest numbers. Nothing limits the time taken. Drawn stairs with thousands of steps in a flight are tested to be quick, but finding the disagreement among thousands of flights can take minutes. Remedies for twenty flights take well under a second. For several hundred they can take minutes, above all if every level, with both floors, may be packed.

@@ -35,6 +35,10 @@ const max_memory = 2 << 30
 // If there's no layout, --remedies lists the least changes that would give one: packing or cutting
 // landings, lengthening a flight or widening a limit. Each comes with the lines that would
 // replace yours. The exit code is still 1.
+//
+// --tape shows each length that's worked out to the nearest graduation, as the marks are, with a ~
+// unless it's exactly on one: ~11/16 and not ~0.696. If two different rises in a failure would then
+// look the same, that failure keeps its decimals. A remedy's lines are never rounded.
 data Options {
   file: cli.File?,
   layout: Positive = 1,  // which layout to mark out

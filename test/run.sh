@@ -39,6 +39,7 @@ fi
 
 # The stair in the help is one that works.
 expect_exit 0 "$PROGRAM" --help
+expect_text out '--tape shows each length'
 sed -n '/^units/,/^level Upstairs/p' out > from-help
 expect_exit 0 "$PROGRAM" from-help
 
