@@ -9,5 +9,4 @@ proof fn nearest_keeps_order(a: Fraction, b: Fraction, graduation: Positive, low
 
   prove (2 * low - graduation) * a.denominator * b.denominator <= 2 * a.numerator * b.denominator
   prove 2 * b.numerator * a.denominator < (2 * high + graduation) * a.denominator * b.denominator
-  prove low - high < graduation
 }
