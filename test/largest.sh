@@ -55,7 +55,12 @@ grep -q "flights 'F' and 'G' disagree" err
 code=0
 long_flights 400000.001 | "$PROGRAM" --tape 2> taped || code=$?
 [ "$code" = 1 ]
-cmp err taped
+
+# The build that's tested can add notes about its timing, so only the message is compared.
+message() { sed -n '/^equal-steps: /,/^Try --remedies/p' "$1"; }
+message err > expected
+[ -s expected ]
+message taped | cmp expected -
 
 code=0
 long_flights 400000.001 | "$PROGRAM" --remedies > out 2> err || code=$?
