@@ -147,7 +147,7 @@ Each amount is the least whole number of graduations that gives a layout, counte
 The top and bottom floors, the finishes and the `steps` limits are never changed. With nothing to offer, it prints `No remedy found.` If the search can't finish, it prints no remedies and exits with 3, but still says why the stair fails. The option does nothing for a stair that has a layout, and `--list` and `--layout` don't affect remedies.
 
 ## What's proved, and what's tested
-The proofs start from the stair once it's been read, and stop at the numbers that are handed to the printing. They hold for every stair, whenever the program finishes.
+The proofs start from the stair once it's been read, and stop at the numbers that are handed to the printing. They hold for every stair, unless the search runs out of memory and exits with 3. Then you get no layouts or remedies, even if there are some.
 
 These are proved of the layouts. src/rules.stet says what a workable layout is.
 - In every layout, the equal steps, the packing and the finishes add up exactly to each finished floor height.
@@ -161,17 +161,17 @@ These are proved of a failure. src/agreement.stet says what it means for flights
 - A reason is only looked for if the stair can't be built, and your limits alone are blamed just when no rise and going meet them.
 - Otherwise, if any flights fail on their own, just those are named, each with a true reason. The counts of steps that it's said to need are exactly those that climb it comfortably. The length that it's said to need is the least that would do, before that's rounded up to a graduation.
 - Otherwise two or more flights are named. They can't be built with one step height, and could be if any one of them were left out.
-- The test behind "no rise in common" is true just when the named flights couldn't share a rise even with landings of their own.
-- Of the rises that the places are chosen for, the greater of two always gets the greater number, whether both are rounded or one is exact. No fewer places, from three up (or four, for `--tape` with marks finer than 0.001), would round them all apart. Gathering a message's rises and writing their digits are only tested.
+- The named flights are found to have "no rise in common" just when they couldn't share one even with landings of their own.
+- The greater of two rises always gets the greater number, with or without `--tape`. Decimals have the fewest places that tell the rises apart: three at least, or four for `--tape` with marks finer than 0.001. That every rise in the message is among those compared is only tested.
 
 These are proved of `--tape`.
 - A length that's rounded to a graduation gets the nearest, or the higher if it's midway, and has a `~` just when it isn't exactly on one.
-- Of the rises that are gathered from a failure, the greater of two always gets the greater number. They're given in decimals only if two different ones would share a graduation, and those decimals are within half a graduation too.
+- A failure's rises are given in decimals only if two different ones would share a graduation, and those decimals are within half a graduation too.
 
 These are proved of the remedies. src/remedy_rules.stet says what a remedy is, and gives its bounds.
-- The stair has a layout once a remedy's changes are made, and each of those changes is within its bounds.
-- No amount in a remedy could be less, whether or not its other amounts were too.
-- If changes of one kind, by whole graduations within the bounds, could give a layout, a remedy is offered that makes only changes of that kind. That holds for each landing, flight and end of a limit alone, and for the landings together.
+- The stair has a layout once a remedy's changes are made, and each of those changes is within its bounds. That the changed file is accepted is only tested.
+- No amount in a remedy could be a whole graduation less, even if its other amounts were reduced too. Part of a graduation less may still work. Where several landings change, it's only tested that the largest change is as small as it can be.
+- If one kind of change could give a layout, by whole graduations within the bounds, you're offered a remedy of that kind. That holds for each landing, flight and end of a limit alone, and for the landings together. For "each cut or packed", a remedy that only packs would count, so it's only tested that you're also offered a smaller one that cuts.
 
 These are only tested:
 - **Reading the file.** Drawn stairs, typed in many ways, are read back exactly. After a slip of the keys, a file is either refused or matches a second, simple reader. With unusual line endings, it's either refused or read as it looks. With finishes drawn around the lowest rise, it's refused just when a flight's is thicker. Numbers are also compared with that reader, on every text of up to six characters made from `018./-` and a space.
@@ -183,4 +183,4 @@ These are only tested:
 - **What `--tape` rounds, and that it changes nothing else.** Drawn stairs are run with and without it. Each length that's worked out has to be the slow solver's, to the nearest graduation, and the rest of the tables, the remedies and the exit code have to be the same. Failures are read back as above, with graduations from 1/8000 of the unit to 5 units.
 - The exit codes, and stopping when there are too many counts of steps to try. A flight that fails on its own is named even then.
 
-Overflow is checked as the program runs, so it would stop the program, and not give a wrong answer. That it doesn't happen is only tested, on a few stairs with the largest numbers. Nothing limits the time taken. Drawn stairs with thousands of steps in a flight are tested to be quick, but finding the disagreement among thousands of flights can take minutes. Remedies for twenty flights take well under a second. For several hundred they can take minutes, above all if every level, with both floors, may be packed.
+Overflow is checked as the program runs, so it would stop the program, and not give a wrong answer. That it doesn't happen is only tested, on a few stairs with the largest numbers. Nothing limits the time taken. Drawn stairs with thousands of steps in a flight are tested to be quick, but finding the disagreement among thousands of flights can take minutes. Remedies for twenty flights usually take well under a second, but with a wide range of rise, such as 100 to 220, their search can run out of memory. For a hundred flights or more they can take minutes, above all if every level, with both floors, may be packed.
