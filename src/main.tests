@@ -148,6 +148,34 @@ test "a level's finish can be thicker than any rise" with scenarios {
   })
 }
 
+test "marks that are too coarse are refused, whether they're typed or left out" with scenarios {
+  with_tool(() => {
+    expect run_command("", input: "{porch}marks 16") == refusal(
+      2,
+      "a graduation of 16 in is too coarse, since it's more than a tenth of the highest rise, 7 3/4 in: check 'marks' and 'units'",
+    )
+    expect run_command("", input: porch.replace("units in", "")) == refusal(
+      2,
+      "a graduation of 1 mm is too coarse, since it's more than a tenth of the highest rise, 7.75 mm: check 'marks' and 'units'",
+    )
+  })
+}
+
+test "a graduation can be exactly a tenth of the highest rise" with scenarios {
+  with_tool(() => {
+    input = one_flight("height 0", "finish 0", "height 510")
+    run = run_command("", input: "{input}\nmarks 19")
+    expect run.exit_code == 0 and run.stdout.ends_with("""
+      Flight  Step  Structure  Finished  Along
+      Main       1        171       171      0
+                 2        342       342    247
+                 3        513       513    494  Top
+
+      """)
+    expect run_command("", input: "{input}\nmarks 19.000125").exit_code == 2
+  })
+}
+
 test "a damaged file is answered or refused, and never crashes" (position: u16, new_byte: u8?) {
   var input = copy each(house, porch, tower).bytes
   index = Int(position) % input.size

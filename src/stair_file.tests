@@ -108,6 +108,14 @@ test "a thick tread is reported in the file's units, wherever they're given" {
     == "flight 'Only' has a finish of 150 1/4, which is thicker than the lowest rise, 150"
 }
 
+test "any other mistake is reported before marks that are too coarse" {
+  coarse = "marks 20\n{shortest}"
+  expect mistake_in(coarse).contains("too coarse")
+  expect mistake_in("{coarse}\nunits cm") == "line 7: the units are mm or in"
+  expect mistake_in("{coarse}\nflight B: length 1") == "'B' needs a level to end at"
+  expect mistake_in(coarse.replace("length 3000", "length 3000, finish 151")).contains("thicker")
+}
+
 test "the limits are never made up" {
   expect mistake_in("") == "the step height needs limits, as in 'rise 150 to 190'"
   expect mistake_in("rise 1 to 2") == "the going needs limits, as in 'going 230 to 300'"
