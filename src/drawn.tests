@@ -52,12 +52,13 @@ pub fn stair(trouble: F64, edit rng: Rng) -> Stair {
   }
 
   graduation = one_of([1, 125, 500, 800, 4000, 8000], edit rng)
-  Stair {
-    ruler: Ruler { unit, graduation },
-    limits: limits(tape, trouble, edit rng),
-    levels,
-    flights,
-  }
+  comfort = limits(tape, trouble, edit rng)
+  Stair { ruler: ruler_for(comfort, unit, graduation), limits: comfort, levels, flights }
+}
+
+// It has this graduation, or else the coarsest that a file with these limits may give.
+pub fn ruler_for(comfort: Limits, unit: Unit, graduation: Int) -> Ruler {
+  Ruler { unit, graduation: min(graduation, comfort.rise.most / 10) }
 }
 
 // It has up to four flights, and marks so coarse that every amount of a remedy can be tried.

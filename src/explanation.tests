@@ -2,7 +2,6 @@ import random { Rng }
 import server/scenarios { run_command }
 import ./drawn
 import ./full_model { Rise, Way }
-import ./lengths { Ruler }
 import ./main
 import ./paper { Quoted, blanks, exact, range_ends }
 import ./samples { house_limits, roomy_stair }
@@ -36,7 +35,7 @@ test "the length that a flight needs is rounded up" {
 }
 
 test "the length that a flight needs can be far beyond the largest that's typed" {
-  expect last_line("rise 1 to 1.001; going 1000000 to 1000000", [
+  expect last_line("rise 1 to 1.001; going 1000000 to 1000000; marks 0.1", [
     "height 0", "length 1", "height 50000",
   ]) == "Flight 'F0' needs a length of 49950000000 for 49951 steps, but has 1."
 }
@@ -332,12 +331,13 @@ test "the close stairs reach each count of places" with scenarios {
   })
 }
 
-// The graduations go from well under a thousandth to over half of a rise in inches.
+// The graduations go from well under a thousandth to a tenth of the highest rise.
 fn check_taped_failure(seed: u64) -> List<Text> {
   var rng = random.new(seed)
   stair = if rng.chance(0.5) { drawn.stair(0.2, edit rng) } else { drawn.close_stair(edit rng) }
   graduation = [1, 2, 4, 7, 8, 125, 500, 800, 4000, 40_000][rng.below(10)]
-  check_message(Stair { ..stair, ruler: Ruler { ..stair.ruler, graduation } }, edit rng, tape: true)
+  ruler = drawn.ruler_for(stair.limits, stair.ruler.unit, graduation)
+  check_message(Stair { ..stair, ruler }, edit rng, tape: true)
 }
 
 test "with --tape, a failure says the same, in graduations unless two rises share one" (seed: u64)

@@ -296,7 +296,7 @@ test "the work grows with the counts that suit, and not with all pairs of counts
       entries += ["length 1000000", loose]
     }
     2 => {
-      limits = "rise 1 to 1; going 1 to 300"
+      limits = "rise 1 to 1; going 1 to 300; marks 0.1"
       entries += ["length 1000000", loose, "length 1000000", "height {height + 5000}"]
     }
     else => {}

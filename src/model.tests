@@ -32,12 +32,7 @@ pub fn tiny_stair(seed: u64) -> Stair {
     steps: Bounds { least: if rng.below(9) == 0 { 2 } else { 1 }, most: 3 + rng.below(2) },
   }
 
-  Stair {
-    ruler: Ruler { unit: :millimetres, graduation: 1 + rng.below(3) },
-    limits,
-    levels,
-    flights,
-  }
+  Stair { ruler: Ruler { unit: :millimetres, graduation: 1 }, limits, levels, flights }
 }
 
 // Whether these flights could be built with one step height, if the others weren't there.

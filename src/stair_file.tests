@@ -1,4 +1,5 @@
 import random { Rng }
+import ./drawn
 import ./numerals
 import ./paper
 import ./typist
@@ -163,7 +164,8 @@ fn any_stair(edit rng: Rng) -> Stair {
   }
 
   graduation = if rng.chance(0.5) { any_length(1, edit rng) } else { [500, 8000][rng.below(2)] }
-  Stair { ruler: Ruler { unit: Unit.all[rng.below(2)], graduation }, limits, levels, flights }
+  ruler = drawn.ruler_for(limits, Unit.all[rng.below(2)], graduation)
+  Stair { ruler, limits, levels, flights }
 }
 
 const any_steps = Bounds { least: 1, most: Int.max_value() }
@@ -201,6 +203,35 @@ test "a file is refused just when a tread is too thick, and the lowest is named"
     "flight '{lowest + 1}' has a finish of _, which is thicker than the lowest rise, _",
   )
   expect said.map(paper.exact) == [finishes[lowest], least]
+}
+
+test "a file is refused just when its graduation is over a tenth of the highest rise" (seed: u64) {
+  var rng = random.new(seed)
+  is_metric = rng.chance(0.5)
+  usual = if is_metric { unit } else { unit / 16 }
+  graduation = if rng.chance(0.5) { usual } else { any_length(1, edit rng) }
+  near = (10 * graduation + rng.between(-1, 1)).clamp(unit, 1_000_000 * unit)
+  highest = if rng.chance(0.7) { near } else { any_length(unit, edit rng) }
+
+  var lines: List<Text> = [
+    shortest.replace("150 to 190", "1 to {typist.number(highest, edit rng)}"),
+  ]
+  if not is_metric { lines.push("units in") }
+  if graduation != usual { lines.push("marks {typist.number(graduation, edit rng)}") }
+  rng.shuffle(edit lines)
+
+  message = mistake_in(lines.join("\n"))
+  if 10 * graduation <= highest {
+    expect message == "none"
+    return
+  }
+
+  symbol = if is_metric { "mm" } else { "in" }
+  said = paper.blanks(
+    message,
+    "a graduation of _ {symbol} is too coarse, since it's more than a tenth of the highest rise, _ {symbol}: check 'marks' and 'units'",
+  )
+  expect said.map(paper.exact) == [graduation, highest]
 }
 
 test "whatever ends its lines, a file is read as it looks or refused" (seed: u64) {

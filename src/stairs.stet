@@ -31,11 +31,12 @@ pub fn Level.highest(self) -> Int { @height + @max_packing + @finish }
 pub data Flight { name: Text, length: Length, finish: Length }
 
 // Flight i climbs from level i to level i + 1. A tread that was thicker than a step is high would
-// have its structure below the floor.
+// have its structure below the floor, and coarse marks would make equal steps unequal.
 pub data Stair { ruler: Ruler, limits: Limits, levels: List<Level>, flights: List<Flight> }
   where flights.size >= 1,
     levels.size == flights.size + 1,
-    every flight in flights { flight.finish <= limits.rise.least }
+    every flight in flights { flight.finish <= limits.rise.least },
+    10 * ruler.graduation <= limits.rise.most
 
 // The flights from `first` to `last`, as a stair of their own.
 pub fn Stair.section(self, first: Size, last: Size) -> Stair {

@@ -90,7 +90,7 @@ rise 1 to 1000000
 going 0.000125 to 1000000
 stride 0.000125 to 1000000
 steps 3999990 to 9223372036854775807
-marks 1000000
+marks 100000
 level Bottom: height -1000000
 flight Only: length 1000000, finish 1000000
 level Top: height 1000000, pack 1000000, finish 1000000
@@ -110,6 +110,7 @@ grep -q ', going ~0, stride ~0$' out
 # The longest that a flight can need to be.
 cat > longest <<END
 rise 1 to 1.000125
+marks 0.1
 going 1000000 to 1000000
 steps 3999999 to 9223372036854775807
 level Bottom: height -1000000
