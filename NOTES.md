@@ -17,6 +17,7 @@
 11. If a change of one of the six kinds would work, I'm offered a remedy of that kind.
 12. With `--tape`, a length that has a `~` is within half a graduation of its true value.
 13. `--tape` changes only how lengths are shown. I get the same layouts in the same order, the same marks and the same exit code.
+14. I never get marks whose graduation is more than a tenth of my highest rise.
 
 ## Other rules
 - The comfort limits are the rise, the going, the stride and the steps in a flight.
@@ -36,7 +37,7 @@
 - A number has to be a whole count of 1/8000 of the unit, which covers thousandths and sixty-fourths, and no further from 0 than 1,000,000. A fraction has to be less than 1, so that 71/4 isn't taken when 7 1/4 was meant.
 - A line ends with LF or CR LF. One with any other line break inside it, such as a lone CR, is refused.
 - The lowest rise is at least 1 mm or 1 in. Each level's bare height is above the one before it, and no two flights share a name.
-- A flight's finish is held to the first number on the `rise` line, whatever rise the layout would have had, and in a flight of one step too. The refusal names the lowest flight that's too thick, and gives both numbers. It comes after any other mistake in the file.
+- A flight's finish is held to the first number on the `rise` line, whatever rise the layout would have had, and in a flight of one step too. The refusal names the lowest flight that's too thick, and gives both numbers. It comes after any other mistake in the file, except a graduation that's too coarse, which is the last to be reported.
 - A flight's last step is a level and not a tread, so rule 7 doesn't cover it. Under a thick finish, a level's structure can be below the finished floor before it.
 - Inches are printed as fractions when the graduation and the length are both whole sixty-fourths, and otherwise as decimals.
 - A stair with very loose landings may stop with exit code 3, when the search needs more than 2 GiB. That takes millions of ways to count the steps, as from a dozen landings that can each be packed by three steps. Rules 3 and 5 then give way: no layout is listed, and flights that only disagree with each other aren't named. A flight that fails on its own still is.

@@ -41,6 +41,8 @@ Write numbers as `180`, `12.5` or `7 1/4`. The baseline can be any level line, a
 
 A flight's finish can't be thicker than the lowest rise, which is the first number on the `rise` line, or its first tread could need building below the floor. It can be equal, so for solid stone treads, raise your lowest rise to their thickness. A level's finish has no such limit.
 
+The graduation can be a tenth of the highest rise at most, which is the second number on the `rise` line. That holds whether you give `marks` or leave it out, so a forgotten `units in` is usually refused too. For sixteenths, write `marks 1/16`.
+
 ## What it prints
 ```
 2 workable layouts, in millimetres (~ means rounded)
@@ -154,7 +156,7 @@ These are proved of the layouts. src/rules.stet says what a workable layout is.
 - Every layout is within your limits, fits each flight's length, and neither cuts a level down nor packs it more than you allowed. That's said of its true positions, which a mark can miss by half a graduation.
 - No workable counts of steps are missed, none are offered twice, and each range of rise holds just the step heights that work.
 - The layouts are in order of how near their rise is to the middle of its limits. In a tie, fewer steps lower down come first.
-- Every step has a mark, which is the graduation nearest to its true position.
+- Every step has a mark, which is the graduation nearest to its true position. That the graduation is no more than a tenth of the highest rise is checked whenever a stair is made.
 - No tread's structure is below the finished floor or landing that its flight starts from, before the marks are rounded. That rests on the limit on a flight's finish, which is checked whenever a stair is made.
 
 These are proved of a failure. src/agreement.stet says what it means for flights to agree, and src/conflict_terms.stet what each reason means.
@@ -174,13 +176,13 @@ These are proved of the remedies. src/remedy_rules.stet says what a remedy is, a
 - If one kind of change could give a layout, by whole graduations within the bounds, you're offered a remedy of that kind. That holds for each landing, flight and end of a limit alone, and for the landings together. For "each cut or packed", a remedy that only packs would count, so it's only tested that you're also offered a smaller one that cuts.
 
 These are only tested:
-- **Reading the file.** Drawn stairs, typed in many ways, are read back exactly. After a slip of the keys, a file is either refused or matches a second, simple reader. With unusual line endings, it's either refused or read as it looks. With finishes drawn around the lowest rise, it's refused just when a flight's is thicker. Numbers are also compared with that reader, on every text of up to six characters made from `018./-` and a space.
+- **Reading the file.** Drawn stairs, typed in many ways, are read back exactly. After a slip of the keys, a file is either refused or matches a second, simple reader. With unusual line endings, it's either refused or read as it looks. With finishes drawn around the lowest rise, it's refused just when a flight's is thicker, and likewise with graduations around a tenth of the highest rise. Numbers are also compared with that reader, on every text of up to six characters made from `018./-` and a space.
 - **The printed tables.** The command is run on hundreds of drawn stairs, of up to 8 flights of up to 18 steps, and its tables are read back. They have to add up, keep to the limits, and match the layout that was asked for, as a separate slow solver finds it.
 - **The printed failures.** Every name, count, range and verdict is read back in the same way, from drawn stairs of that size, some with rises a hair apart. The rises have to read in their true order, and match long division to the fewest places.
 - **The choices among what's workable:** which rise, going and packing a layout gets, and which group is named if several disagree. These are compared with the slow solver.
 - **The printed remedies.** Drawn stairs' remedies are typed back into their files. Each file has to be accepted and give the printed steps, its lines have to change just what the words say, and it has to fail with a graduation less of any amount.
 - **The choices among remedies:** their order, leaving out repeats, and how the landings share a change between them. These are compared with a slow search that tries every amount, on stairs of up to 4 flights.
-- **What `--tape` rounds, and that it changes nothing else.** Drawn stairs are run with and without it. Each length that's worked out has to be the slow solver's, to the nearest graduation, and the rest of the tables, the remedies and the exit code have to be the same. Failures are read back as above, with graduations from 1/8000 of the unit to 5 units.
+- **What `--tape` rounds, and that it changes nothing else.** Drawn stairs are run with and without it. Each length that's worked out has to be the slow solver's, to the nearest graduation, and the rest of the tables, the remedies and the exit code have to be the same. Failures are read back as above, with graduations from 1/8000 of the unit to 5 mm, or in inches to the coarsest that's allowed.
 - The exit codes, and stopping when there are too many counts of steps to try. A flight that fails on its own is named even then.
 
 Overflow is checked as the program runs, so it would stop the program, and not give a wrong answer. That it doesn't happen is only tested, on a few stairs with the largest numbers. Nothing limits the time taken. Drawn stairs with thousands of steps in a flight are tested to be quick, but finding the disagreement among thousands of flights can take minutes. Remedies for twenty flights usually take well under a second, but with a wide range of rise, such as 100 to 220, their search can run out of memory. For a hundred flights or more they can take minutes, above all if every level, with both floors, may be packed.

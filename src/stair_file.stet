@@ -96,6 +96,12 @@ fn Draft.to_stair(self) -> Stair {
     )
   }
 
+  if 10 * ruler.graduation > rise.most {
+    fail Mistake(
+      "a graduation of {ruler.show(ruler.graduation)} {unit.symbol} is too coarse, since it's more than a tenth of the highest rise, {ruler.show(rise.most)} {unit.symbol}: check 'marks' and 'units'"
+    )
+  }
+
   steps = @steps else Bounds { least: 1, most: Int.max_value() }
   Stair {
     ruler,
