@@ -28,6 +28,32 @@ test "a flight that falls between two counts is shown both" {
     """
 }
 
+fn deck(rise: Str, stride: Str, height: Str) -> Stair {
+  limits = "units in; rise {rise}; going 10 to 11; stride {stride}"
+  samples.stair(limits, ["height 0", "length 60", "height {height}"])
+}
+
+test "where the stride narrows the rise, each count is told which limits it breaks" {
+  expect explained(deck("6 to 7 3/4", "24 to 25", "23")) == """
+    no layout works.
+
+    Flight 'F0' has no whole count of steps with a rise of 6 1/2 to 7 1/2, which is all that your stride and going leave.
+      3 steps: only ~7.667, too high for the stride
+      4 steps: only 5 3/4, too low for the rise and the stride
+    """
+}
+
+test "a limit isn't blamed if part of a count's range meets it" {
+  expect explained(deck("6 to 7 3/4", "24 to 25", "23 1/4, pack 3/4")).ends_with(
+    "3 steps: 7 3/4 to 8, too high for the stride\n  4 steps: 5 13/16 to 6, too low for the stride"
+  )
+}
+
+test "a stride that leaves just the rise that was typed isn't mentioned" {
+  expect explained(deck("6 1/2 to 7 1/2", "24 to 25", "23"))
+    .ends_with("of 6 1/2 to 7 1/2.\n  3 steps: only ~7.667\n  4 steps: only 5 3/4")
+}
+
 test "the length that a flight needs is rounded up" {
   // Its one going has to be at least 259.25.
   expect last_line("{house_limits}; stride 600 to 640", ["height 0", "length 259", "height 340.75"])
