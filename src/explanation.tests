@@ -148,9 +148,9 @@ fn ways_with_length(take stair: Stair, flight: Int, length: Int) -> List<Way> {
 
 const ample_length = 100_000 * 8000
 
-// Checks what's said of a flight that fails on its own, and returns the kind of reason. Its rises
+// Checks what's said of a flight that fails on its own, and returns the kinds of reason. Its rises
 // are added to `quoted`, to be checked with the rest of the message's.
-fn check_misfit(stair: Stair, flight: Int, lines: [Str], edit quoted: List<Quoted>) -> Text {
+fn check_misfit(stair: Stair, flight: Int, lines: [Str], edit quoted: List<Quoted>) -> List<Text> {
   reason = blanks(lines[0], "Flight '{stair.flights[flight].name}' _")[0]
   allowed = stair.limits.steps
   unlimited = Stair {
@@ -167,7 +167,7 @@ fn check_misfit(stair: Stair, flight: Int, lines: [Str], edit quoted: List<Quote
   if not counts.any(count => allowed.least <= count <= allowed.most) {
     needed = counts_text(counts[0], counts[counts.size - 1])
     expect reason == "needs {needed}, but you allow {counts_text(allowed.least, allowed.most)}."
-    return "count not allowed"
+    return ["count not allowed"]
   }
 
   // The length that's asked for is enough, and a graduation less isn't.
@@ -176,7 +176,7 @@ fn check_misfit(stair: Stair, flight: Int, lines: [Str], edit quoted: List<Quote
   expect enough % stair.ruler.graduation == 0 and exact(said[2]) == stair.flights[flight].length
   expect ways_with_length(stair, flight, enough).any(way => "{way.counts[0]}" == said[1])
   expect ways_with_length(stair, flight, enough - stair.ruler.graduation).is_empty()
-  "too long"
+  ["too long"]
 }
 
 fn check_no_count(
@@ -185,17 +185,21 @@ fn check_no_count(
   reason: Str,
   near_misses: [Str],
   edit quoted: List<Quoted>,
-) -> Text {
+) -> List<Text> {
   foot = stair.levels[flight]
   head = stair.levels[flight + 1]
   climb = head.height + head.finish - foot.height - foot.finish
   if climb + head.max_packing <= 0 {
     expect reason == "has nothing to climb once the finishes are laid." and near_misses.is_empty()
-    return "no climb"
+    return ["no climb"]
   }
 
   (lowest, highest) = full_model.comfortable(stair) else panic("the limits allow a rise")
-  limits = blanks(reason, "has no whole count of steps with a rise of _.")[0]
+  typed = stair.limits.rise
+  is_narrowed =
+    typed.least * lowest.scale < lowest.parts or highest.parts < typed.most * highest.scale
+  source = if is_narrowed { ", which is all that your stride and going leave" } else { "" }
+  limits = blanks(reason, "has no whole count of steps with a rise of _{source}.")[0]
   quoted += range_ends(limits, lowest, highest)
 
   // It shows the last count whose steps are too high, if there is one, and the first that's too
@@ -206,15 +210,39 @@ fn check_no_count(
   }
 
   expect near_misses.size == min(too_many, 2)
+  var kinds: List<Text> = ["between counts"]
   for index, line in near_misses {
     count = too_many + 1 - near_misses.size + index
     low = Rise { parts: climb - foot.max_packing, scale: count }
     high = Rise { parts: climb + head.max_packing, scale: count }
-    quoted += range_ends(blanks(line, "  {steps_text(count)}: _")[0], low, high)
+    fault = fault_of(stair, low, high)
+    ending = if is_narrowed { ", {fault}" } else { "" }
+    quoted += range_ends(blanks(line, "  {steps_text(count)}: _{ending}")[0], low, high)
     expect count == too_many or highest.is_below(low)
+
+    // A message that names only the rise blames only the rise.
+    expect is_narrowed or fault.contains("the rise")
+    if is_narrowed { kinds.push(fault) }
   }
 
-  "between counts"
+  kinds
+}
+
+// Says which limits are met by no rise from `low` to `high`, and on which side they're missed.
+fn fault_of(stair: Stair, low: Rise, high: Rise) -> Text {
+  limits = stair.limits
+  var over = List<Text>(), under = List<Text>()
+  if low.parts > limits.rise.most * low.scale { over.push("the rise") }
+  if high.parts < limits.rise.least * high.scale { under.push("the rise") }
+  if limits.stride is some(stride) {
+    shortest_stride = 2 * low.parts + limits.going.least * low.scale
+    longest_stride = 2 * high.parts + limits.going.most * high.scale
+    if shortest_stride > stride.most * low.scale { over.push("the stride") }
+    if longest_stride < stride.least * high.scale { under.push("the stride") }
+  }
+
+  expect over.is_empty() != under.is_empty()
+  "too {if over.is_empty() { "low" } else { "high" }} for {(over + under).join(" and ")}"
 }
 
 // Of the groups that disagree, the one that ends lowest, and so on down.
@@ -272,10 +300,12 @@ fn check_misfits(
   marked = listing.replace("\nFlight", "\n\nFlight")
   reasons = marked.split_text("\n\n")
   expect reasons.size == failing.size
-  List.filled_by(
-    failing.size,
-    index => check_misfit(stair, failing[index], reasons[index].lines(), edit quoted),
-  )
+  var kinds = List<Text>()
+  for index, flight in failing {
+    kinds += check_misfit(stair, flight, reasons[index].lines(), edit quoted)
+  }
+
+  kinds
 }
 
 // Types a stair into the real main, checks all of its message, and returns what kind it was.
@@ -339,6 +369,9 @@ test "the drawn stairs reach each kind of failure" with scenarios {
     for kind in reasons { expect seen.has(kind) }
     groups = ["no common rise", "packing", "2 flights with a gap", "4 flights with a gap"]
     for kind in groups { expect seen.has(kind) }
+    for limits in ["the rise", "the stride", "the rise and the stride"] {
+      expect seen.has("too high for {limits}") and seen.has("too low for {limits}")
+    }
   })
 }
 
