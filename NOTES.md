@@ -18,6 +18,7 @@
 12. With `--tape`, a length that has a `~` is within half a graduation of its true value.
 13. `--tape` changes only how lengths are shown. I get the same layouts in the same order, the same marks and the same exit code.
 14. I never get marks whose graduation is more than a tenth of my highest rise.
+15. When a count of steps is refused, every limit that's blamed is one that it really breaks.
 
 ## Other rules
 - The comfort limits are the rise, the going, the stride and the steps in a flight.

@@ -100,6 +100,14 @@ They have no rise in common.
 Try --remedies.
 ```
 
+A flight that falls between two counts of steps is shown both. If your stride and going leave less than the rise that you typed, each count is told which limits none of its rises meets:
+
+```
+Flight 'Main' has no whole count of steps with a rise of 6 1/2 to 7 1/2, which is all that your stride and going leave.
+  3 steps: only ~7.667, too high for the stride
+  4 steps: only 5 3/4, too low for the rise and the stride
+```
+
 A `~` marks a rise that's rounded. If two rises in the message would round to the same three places, all the rounded ones get as many more as it takes to tell them apart, as in ~7.0568 and ~7.0573.
 
 It exits with 0 if there's a layout, 1 if there's none, 2 for a mistake in the input or the options, and 3 if it couldn't finish. Pitch and headroom aren't checked, and it knows no building code.
@@ -162,6 +170,7 @@ These are proved of the layouts. src/rules.stet says what a workable layout is.
 These are proved of a failure. src/agreement.stet says what it means for flights to agree, and src/conflict_terms.stet what each reason means.
 - A reason is only looked for if the stair can't be built, and your limits alone are blamed just when no rise and going meet them.
 - Otherwise, if any flights fail on their own, just those are named, each with a true reason. The counts of steps that it's said to need are exactly those that climb it comfortably. The length that it's said to need is the least that would do, before that's rounded up to a graduation.
+- For a flight that falls between two counts, the rise or the stride is blamed just when none of a count's rises meets it, and they're too high or too low for it as said. That the blame is printed just when the stride narrows your rise is only tested.
 - Otherwise two or more flights are named. They can't be built with one step height, and could be if any one of them were left out.
 - The named flights are found to have "no rise in common" just when they couldn't share one even with landings of their own.
 - The greater of two rises always gets the greater number, with or without `--tape`. Decimals have the fewest places that tell the rises apart: three at least, or four for `--tape` with marks finer than 0.001. That every rise in the message is among those compared is only tested.
@@ -178,7 +187,7 @@ These are proved of the remedies. src/remedy_rules.stet says what a remedy is, a
 These are only tested:
 - **Reading the file.** Drawn stairs, typed in many ways, are read back exactly. After a slip of the keys, a file is either refused or matches a second, simple reader. With unusual line endings, it's either refused or read as it looks. With finishes drawn around the lowest rise, it's refused just when a flight's is thicker, and likewise with graduations around a tenth of the highest rise. Numbers are also compared with that reader, on every text of up to six characters made from `018./-` and a space.
 - **The printed tables.** The command is run on hundreds of drawn stairs, of up to 8 flights of up to 18 steps, and its tables are read back. They have to add up, keep to the limits, and match the layout that was asked for, as a separate slow solver finds it.
-- **The printed failures.** Every name, count, range and verdict is read back in the same way, from drawn stairs of that size, some with rises a hair apart. The rises have to read in their true order, and match long division to the fewest places.
+- **The printed failures.** Every name, count, range, blamed limit and verdict is read back in the same way, from drawn stairs of that size, some with rises a hair apart. The rises have to read in their true order, and match long division to the fewest places.
 - **The choices among what's workable:** which rise, going and packing a layout gets, and which group is named if several disagree. These are compared with the slow solver.
 - **The printed remedies.** Drawn stairs' remedies are typed back into their files. Each file has to be accepted and give the printed steps, its lines have to change just what the words say, and it has to fail with a graduation less of any amount.
 - **The choices among remedies:** their order, leaving out repeats, and how the landings share a change between them. These are compared with a slow search that tries every amount, on stairs of up to 4 flights.

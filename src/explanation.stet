@@ -2,6 +2,7 @@
 import unicode
 import ./conflicts { Conflict, Misfit }
 import ./fraction { Interval, Positive }
+import ./near_misses { Broken }
 import ./rounding { Precision }
 import ./search
 import ./stairs { Stair }
@@ -28,7 +29,7 @@ fn precision_for(stair: Stair, ranges: [Interval], asked: Precision) -> Precisio
 // The ranges of rise that `explain_misfit` prints.
 fn ranges_shown(stair: Stair, misfit: Misfit) -> List<Interval> {
   :between_counts(too_many) = misfit.reason else return []
-  near_misses(stair, misfit.flight, too_many).map(miss => miss.rises)
+  near_misses.find(stair, misfit.flight, too_many).map(miss => miss.rises)
     + [search.comfortable_rises(stair.limits)]
 }
 
@@ -37,16 +38,7 @@ fn explain_misfit(stair: Stair, misfit: Misfit, precision: Precision) -> Text {
   ruler = stair.ruler
   reason: Text = match misfit.reason {
     :no_climb => "has nothing to climb once the finishes are laid."
-    :between_counts(too_many) => {
-      comfortable = ruler.show_interval(search.comfortable_rises(stair.limits), precision)
-      var text = "has no whole count of steps with a rise of {comfortable}."
-      for miss in near_misses(stair, misfit.flight, too_many) {
-        steps = miss.count.with_noun("step", "steps")
-        text.add("\n  {steps}: {ruler.show_interval(miss.rises, precision)}")
-      }
-
-      text
-    }
+    :between_counts(too_many) => explain_no_count(stair, misfit.flight, too_many, precision)
     :count_not_allowed(fewest, most) => {
       allowed = stair.limits.steps
       "needs {count_range(fewest, most)}, but you allow {count_range(allowed.least, allowed.most)}."
@@ -61,14 +53,29 @@ fn explain_misfit(stair: Stair, misfit: Misfit, precision: Precision) -> Text {
   "Flight '{flight.name}' {reason}"
 }
 
-data NearMiss { count: Positive, rises: Interval }
+fn explain_no_count(stair: Stair, flight: Size, too_many: Positive, precision: Precision) -> Text {
+  ruler = stair.ruler
+  typed = search.typed_rises(stair.limits)
+  comfortable = search.comfortable_rises(stair.limits)
+  is_narrowed = not (comfortable.has(typed.low) and comfortable.has(typed.high))
+  var text =
+    "has no whole count of steps with a rise of {ruler.show_interval(comfortable, precision)}"
+  text.add(if is_narrowed { ", which is all that your stride and going leave." } else { "." })
+  for miss in near_misses.find(stair, flight, too_many) {
+    steps = miss.count.with_noun("step", "steps")
+    text.add("\n  {steps}: {ruler.show_interval(miss.rises, precision)}")
+    if is_narrowed {
+      text.add(", too {miss.side.name} for {limit_names(miss.broken)}")
+    }
+  }
 
-fn near_misses(stair: Stair, flight: Size, too_many: Positive) -> List<NearMiss> {
-  counts: List<Positive> = if too_many == 1 { [1] } else { [too_many - 1, too_many] }
-  counts.map(count => NearMiss {
-    count,
-    rises: search.rises_between(stair.levels[flight], stair.levels[flight + 1], count),
-  })
+  text
+}
+
+table limit_names(broken: Broken) -> Str {
+  :rise   => "the rise"
+  :stride => "the stride"
+  :both   => "the rise and the stride"
 }
 
 fn count_range(fewest: Int, most: Int) -> Text {

@@ -145,11 +145,18 @@ fn add_flight(stair: Stair, plan: Plan, count: Positive) -> Plan? {
 pub fn comfortable_rises(limits: Limits) -> Interval {
   claim every rise: Fraction { result.has(rise) == is_comfortable(limits, rise) }
 
-  rises = Interval.dividing(limits.rise.least, limits.rise.most, 1)
-  stride = limits.stride else return rises
-  rises.intersection(
-    Interval.dividing(stride.least - limits.going.most, stride.most - limits.going.least, 2)
-  )
+  rises = typed_rises(limits)
+  rises.intersection(stride_rises(limits) else return rises)
+}
+
+pub fn typed_rises(limits: Limits) -> Interval {
+  Interval.dividing(limits.rise.least, limits.rise.most, 1)
+}
+
+// The step heights for which some going within the limits makes up the stride, if there is one.
+pub fn stride_rises(limits: Limits) -> Interval? {
+  stride = try limits.stride
+  Interval.dividing(stride.least - limits.going.most, stride.most - limits.going.least, 2)
 }
 
 // The step heights at which `count` steps join two levels, with some packing of each.
