@@ -41,7 +41,8 @@
 - A flight's finish is held to the first number on the `rise` line, whatever rise the layout would have had, and in a flight of one step too. The refusal names the lowest flight that's too thick, and gives both numbers. It comes after any other mistake in the file, except a graduation that's too coarse, which is the last to be reported.
 - A flight's last step is a level and not a tread, so rule 7 doesn't cover it. Under a thick finish, a level's structure can be below the finished floor before it.
 - Inches are printed as fractions when the graduation and the length are both whole sixty-fourths, and otherwise as decimals.
-- A stair with very loose landings may stop with exit code 3, when the search needs more than 2 GiB. That takes millions of ways to count the steps, as from a dozen landings that can each be packed by three steps. Rules 3 and 5 then give way: no layout is listed, and flights that only disagree with each other aren't named. A flight that fails on its own still is.
+- A stair with very loose landings may stop with exit code 3, when the search needs more than 2 GiB. That takes millions of layouts, as from a dozen landings that can each be packed by three steps, or else levels that can be packed by thousands of steps. Rules 3 and 5 then give way: no layout is listed, and flights that only disagree with each other aren't named. A flight that fails on its own still is.
+- A tower of twenty flights with one to a hundred layouts gets them in a few seconds, however many ways there are to start up it. So do remedies that each lead to such a tower.
 - For landings that are packed together, the least amount is found that works when each is allowed it. Then each landing, from the bottom up, has its amount reduced to the least that still works. If they may be cut too, each has its cut reduced and then its extra packing, before the next landing's turn. No landing ends up with both.
 - A landing that can't take the whole of that amount is allowed as many graduations as it can. That goes for the limit of 1,000,000 on `pack`, as well as for the level beneath.
 - The tenth that a limit may move is a tenth of the end that moves. No remedy takes a number past 1,000,000, or the lowest rise under 1 or under a flight's finish.

@@ -192,6 +192,7 @@ These are only tested:
 - **The printed remedies.** Drawn stairs' remedies are typed back into their files. Each file has to be accepted and give the printed steps, its lines have to change just what the words say, and it has to fail with a graduation less of any amount.
 - **The choices among remedies:** their order, leaving out repeats, and how the landings share a change between them. These are compared with a slow search that tries every amount, on stairs of up to 4 flights.
 - **What `--tape` rounds, and that it changes nothing else.** Drawn stairs are run with and without it. Each length that's worked out has to be the slow solver's, to the nearest graduation, and the rest of the tables, the remedies and the exit code have to be the same. Failures are read back as above, with graduations from 1/8000 of the unit to 5 mm, or in inches to the coarsest that's allowed.
+- **That a tower with few layouts doesn't run out of memory.** Drawn towers of twenty flights, whose loose landings give millions of ways to start up them, have to get their layouts or their reason in 16 MB. So do the remedies for one such tower.
 - The exit codes, and stopping when there are too many counts of steps to try. A flight that fails on its own is named even then.
 
-Overflow is checked as the program runs, so it would stop the program, and not give a wrong answer. That it doesn't happen is only tested, on a few stairs with the largest numbers. Nothing limits the time taken. Drawn stairs with thousands of steps in a flight are tested to be quick, but finding the disagreement among thousands of flights can take minutes. Remedies for twenty flights usually take well under a second, but with a wide range of rise, such as 100 to 220, their search can run out of memory. For a hundred flights or more they can take minutes, above all if every level, with both floors, may be packed.
+Overflow is checked as the program runs, so it would stop the program, and not give a wrong answer. That it doesn't happen is only tested, on a few stairs with the largest numbers. Nothing limits the time taken. Drawn stairs with thousands of steps in a flight are tested to be quick, but finding the disagreement among thousands of flights can take minutes. Remedies for twenty flights usually take well under a second, or a few seconds if the range of rise is wide and every level, with both floors, may be packed. For a hundred flights or more they can take minutes. A stair with millions of layouts can run out of memory, and so can the search for remedies if any one of them leads to such a stair.

@@ -151,7 +151,7 @@ fn possible_rises(stair: Stair) -> List<Interval> {
   claim every rise: Fraction { covers(result, rise) == search.is_possible(stair, rise) }
   claim fraction.are_apart(result)
 
-  fraction.merge(search.plans(stair).map(plan => plan.rises))
+  fraction.merge(search.possible_rises(stair))
 }
 
 // Applies the limits one after another, and blames the one that leaves no count of steps.

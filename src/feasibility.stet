@@ -1,14 +1,14 @@
-// Decides whether a stair has a layout, without listing its layouts.
+// Decides whether a stair has a layout, and at which rises, without listing its layouts.
 //
 // `search` keeps each count of steps apart, so every loose landing multiplies its work, and looking
 // for a remedy loosens them all. Here one height is fixed, the datum, and each level has to be a
 // whole number of steps from it. How a level was reached then makes no difference to the flights
 // above, so the ways that reach it in as many steps can be merged.
-part proofs/feasibility
+part lookahead, proofs/feasibility, proofs/lookahead
 
-import ./agreement { Attempt, can_build_whole }
-import ./fraction { Fraction, Interval }
-import ./search
+import ./agreement { Attempt, can_build_whole, start_for }
+import ./fraction { Fraction, Interval, covers }
+import ./search { Plan }
 import ./stairs { Level, Stair }
 
 // A level can be reached `steps` above the datum, or below it if that's negative, at these rises.
@@ -17,21 +17,55 @@ data Foothold { steps: Int, rises: Interval } where not rises.is_empty()
 pub fn has_layout(stair: Stair) -> Bool {
   claim result == can_build_whole(stair)
 
-  proof routes_decide(stair)
-
-  // Any layout can be lowered until some level has no packing, so those are the heights to try.
-  if stair.levels.first_where(level => level.max_packing == 0) is some(fixed) {
-    return has_layout_through(stair, fixed.lowest())
-  }
-
-  stair.levels.any(level => has_layout_through(stair, level.lowest()))
+  datums(stair).any(datum => has_layout_through(stair, datum))
 }
 
 fn has_layout_through(stair: Stair, datum: Int) -> Bool {
-  claim result == has_route(stair, datum)
+  claim result == any rise: Fraction { has_route_at(stair, datum, rise) }
+
+  found = summits(stair, datum)
+  prove if found.size > 0 { hold_rise(found, found[0].rises.low) }
+  not found.is_empty()
+}
+
+// The step heights at which the stair has a layout. The ranges may overlap.
+pub fn possible_rises(stair: Stair) -> List<Interval> {
+  claim every rise: Fraction { covers(result, rise) == search.is_possible(stair, rise) }
+
+  datums(stair).flat_map(datum => summits(stair, datum)).map(summit => summit.rises)
+}
+
+// Any layout can be lowered until some level has no packing, so those are the heights to try.
+fn datums(stair: Stair) -> List<Int> {
+  claim are_all_datums(stair, result)
+  claim every rise: Fraction { are_decisive(stair, result, rise) } by {
+    routes_decide(stair, result, rise)
+  }
+
+  prove every steps_to: List<Int> {
+    every rise: Fraction {
+      if search.suits_whole(stair, steps_to, rise) { is_placed_unpacked(stair, steps_to, rise) }
+    }
+  } by {
+    some_level_is_unpacked(stair, steps_to, rise)
+  }
+
+  if stair.levels.first_where(level => level.max_packing == 0) is some(fixed) {
+    return [fixed.lowest()]
+  }
+
+  stair.levels.map(level => level.lowest())
+}
+
+// The footholds on the top floor that can be reached from the bottom.
+fn summits(stair: Stair, datum: Int) -> List<Foothold> {
+  claim are_all_footholds(stair, datum, stair.flights.size, result)
+  claim every rise: Fraction { hold_rise(result, rise) == has_route_at(stair, datum, rise) } by {
+    summits_decide(stair, datum, result, rise)
+  }
 
   rises = search.comfortable_rises(stair.limits)
-  if rises.is_empty() { return false }
+  if rises.is_empty() { return [] }
 
   var reached = footholds_on(stair.levels[0], datum, rises)
   proof bottom_is_reached(stair, datum, reached)
@@ -39,15 +73,14 @@ fn has_layout_through(stair: Stair, datum: Int) -> Bool {
     // These are just the steps and rises at which the foot of this flight can be reached.
     invariant are_all_footholds(stair, datum, flight, reached)
 
-    proof footholds_decide(stair, datum, flight, reached)
-    if reached.is_empty() { return false }
+    proof top_is_cut_off(stair, datum, flight, reached)
+    if reached.is_empty() { return [] }
     above = merge(reached.flat_map(foot => climb(stair, datum, flight, foot)))
     proof head_is_reached(stair, datum, flight, reached, above)
     reached = above
   }
 
-  proof footholds_decide(stair, datum, stair.flights.size, reached)
-  not reached.is_empty()
+  reached
 }
 
 fn footholds_on(level: Level, datum: Int, rises: Interval) -> List<Foothold> {

@@ -17,6 +17,20 @@ test "it agrees with the slow solver on stairs of a real size" (seed: u64) {
   expect has_layout(stair) == full_model.can_build(stair, all_flights(stair))
 }
 
+// Every plan for the lower flights that's a start of a layout can be finished, and no other.
+test "looking ahead agrees with the slow solver" (seed: u64) {
+  var rng = random.new(seed)
+  stair = drawn.stair(0.05, edit rng)
+  whole = full_model.ways(stair, 0, stair.flights.size - 1)
+  ahead = look_ahead(stair)
+  for last in 0..stair.flights.size - 1 {
+    for plan in search.plans(stair.section(0, last)) {
+      counts = List.filled_by(last + 1, flight => plan.steps_in(flight))
+      expect ahead.can_finish(stair, plan) == whole.any(way => way.counts[..=last] == counts)
+    }
+  }
+}
+
 test "a landing can't be packed one way for each flight" {
   expect not has_layout(roomy_stair([
     "height 0",

@@ -190,7 +190,9 @@ test "a stair with more layouts than memory holds is stopped with advice" {
   sim.allow_panics(1)
   levels = List.filled_by(20, level => "height {level * 1700}, pack 500")
   stair = samples.roomy_stair(levels.map(level => level[..]))
-  expect answer_within(1 << 22, stair, 1, 10) fails :unfinished(_)
+  expect answer_within(1 << 22, stair, 1, 10) fails :unfinished(
+    "there are too many counts of steps to try: allow less packing, or narrow the rise"
+  )
 }
 
 // Adds twenty flights at the bottom, whose landings can each be packed by three steps.
@@ -233,14 +235,10 @@ test "flights that fail on their own are named in little memory, whatever is bel
   panic("a layout was offered")
 }
 
-test "a search that's stopped doesn't say that there are layouts" {
-  sim.allow_panics(1)
-
-  // The top two flights disagree, so there are none.
+test "flights that disagree are named, however many ways there are to reach them" {
   stair = with_loose_flights(samples.roomy_stair(["height 0", "height 320", "height 680"]))
-  expect answer_within(1 << 22, stair, 1, 10) fails :unfinished(
-    "there are too many counts of steps to try: allow less packing, or narrow the rise"
-  )
+  message = answer_within(1 << 22, stair, 1, 10) catch :no_layout(reason) { reason }
+  expect message.starts_with("no layout works: flights 'F0' and 'F1' disagree.")
 }
 
 test "a search for remedies is stopped if a mended stair has more layouts than memory holds" {

@@ -3,11 +3,17 @@
 // Each limit allows one closed range of step heights, so the search climbs a flight at a time and
 // intersects them. It compares every pair of levels, and not just the two ends of each flight,
 // because a landing has to be packed the same for the flight below it and the flight above.
+//
+// Loose landings multiply the plans for the lower flights, though few may reach the top. Once that
+// begins, `feasibility` is asked which of them do.
 part search_terms, proofs/search
 
-import ./fraction { Fraction, Interval, Positive }
+import ./feasibility { Lookahead }
+import ./fraction { Fraction, Interval, Positive, covers }
 import ./rules
 import ./stairs { Flight, Level, Limits, Stair }
+
+const few_plans = 100
 
 // Level i is `steps_to[i]` steps above the bottom floor, at any of the step heights in `rises`.
 pub data Plan { steps_to: List<Int>, rises: Interval }
@@ -25,14 +31,52 @@ pub fn plans(stair: Stair) -> List<Plan> {
   if rises.is_empty() { return [] }
 
   var found: List<Plan> = [Plan { steps_to: [0], rises }]
+  var lookahead: Lookahead? = none
   for flight in 0..stair.flights.size {
-    // These are the plans for the flights below this one.
+    // These are plans for the flights below this one, and none that reaches the top is missing.
     invariant are_all_plans(stair, flight + 1, found) and are_in_order(found)
+
+    invariant if lookahead is some(ahead) { feasibility.is_lookahead(stair, ahead) }
+
+    if are_multiplying(found) {
+      ahead = lookahead.take() else feasibility.look_ahead(stair)
+      spec before = found
+      found.retain(plan => ahead.can_finish(stair, plan))
+      proof only_dead_ends_are_lost(stair, flight + 1, before, found)
+      lookahead = ahead
+    }
 
     found = climb(stair, flight, found)
   }
 
   found
+}
+
+// The step heights at which the stair has a layout. The ranges may overlap.
+pub fn possible_rises(stair: Stair) -> List<Interval> {
+  claim every rise: Fraction { covers(result, rise) == is_possible(stair, rise) }
+
+  rises = comfortable_rises(stair.limits)
+  if rises.is_empty() { return [] }
+
+  var found: List<Plan> = [Plan { steps_to: [0], rises }]
+  for flight in 0..stair.flights.size {
+    invariant are_all_plans(stair, flight + 1, found)
+
+    if are_multiplying(found) { return feasibility.possible_rises(stair) }
+    found = climb(stair, flight, found)
+  }
+
+  found.map(plan => plan.rises)
+}
+
+// Whether many plans reach their last level in as many steps as another does, as they do above
+// loose landings. Until then, there's little for `feasibility` to merge, and it's the slower way.
+fn are_multiplying(found: [Plan]) -> Bool {
+  if found.size <= few_plans { return false }
+
+  totals = Set.of(found.map(plan => plan.steps_to[plan.steps_to.size - 1]))
+  found.size > totals.size + few_plans
 }
 
 // Continues each plan up one more flight, in every way that works.

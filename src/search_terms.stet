@@ -18,6 +18,10 @@ pub spec fn suits(stair: Stair, steps_to: [Int], rise: Fraction) -> Bool {
     }
 }
 
+pub spec fn suits_whole(stair: Stair, steps_to: [Int], rise: Fraction) -> Bool {
+  steps_to.size == stair.levels.size and suits(stair, steps_to, rise)
+}
+
 // Whether some counts of steps suit the whole stair at this rise.
 pub spec fn is_possible(stair: Stair, rise: Fraction) -> Bool {
   opaque
@@ -63,13 +67,28 @@ pub spec fn are_exact(stair: Stair, level_count: Int, found: [Plan]) -> Bool {
   every plan in found { plan.steps_to.size == level_count and is_exact(stair, plan) }
 }
 
-// The plans are all those that there are for the lowest `level_count` levels.
+// The plans are for the lowest `level_count` levels, and every way to build the whole stair begins
+// with one of them.
 pub spec fn are_all_plans(stair: Stair, level_count: Int, found: [Plan]) -> Bool {
-  are_exact(stair, level_count, found) and every steps_to: List<Int> {
-    every rise: Fraction {
-      if steps_to.size == level_count and suits(stair, steps_to, rise) {
-        any plan in found { plan.steps_to == steps_to }
+  1 <= level_count <= stair.levels.size
+    and are_exact(stair, level_count, found)
+    and every steps_to: List<Int> {
+      every rise: Fraction {
+        if suits_whole(stair, steps_to, rise) {
+          any plan in found { plan.steps_to == steps_to[..level_count] }
+        }
       }
+    }
+}
+
+// Whether some way to build the whole stair begins with this plan, at one of its rises.
+pub spec fn leads_to_top(stair: Stair, plan: Plan) -> Bool {
+  opaque
+  plan.steps_to.size <= stair.levels.size and any steps_to: List<Int> {
+    any rise: Fraction {
+      suits_whole(stair, steps_to, rise)
+        and steps_to[..plan.steps_to.size] == plan.steps_to
+        and plan.rises.has(rise)
     }
   }
 }

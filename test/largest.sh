@@ -67,6 +67,25 @@ long_flights 400000.001 | "$PROGRAM" --remedies > out 2> err || code=$?
 [ "$code" = 1 ]
 grep -q "^1. pack 'B' 1 more; steps " out
 
+# Prints a tower whose landings are each 10 too high, and may be packed by $1.
+tower() {
+  printf 'rise 100 to 220\ngoing 250 to 300\nlevel L0: height 0\n'
+  for i in $(seq 1 19); do
+    printf 'flight F%d: length 5000\nlevel L%d: height %d, pack %d\n' "$i" "$i" $((i * 1688 + 10)) "$1"
+  done
+  printf 'flight F20: length 1750\nlevel L20: height 33760\n'
+}
+
+tower 178 | "$PROGRAM" > out
+grep -q '^1 workable layout,' out
+
+for packing in 10 177; do
+  code=0
+  tower "$packing" | "$PROGRAM" --remedies > out 2> err || code=$?
+  [ "$code" = 1 ]
+  grep -q '^  level L19: height 32082, pack 178, finish 0$' out
+done
+
 # Once its top flight is lengthened, this stair has more layouts than memory holds.
 loose_stair() {
   printf 'rise 150 to 190\ngoing 230 to 300\nlevel L0: height 0\n'

@@ -32,7 +32,7 @@ proof fn attempt_shows(stair: Stair, flights: [Int], rise: Fraction, attempt: At
 }
 
 // Where the bottom floor would be if this level had no packing.
-spec fn start_for(stair: Stair, steps_to: [Int], rise: Fraction, level: Int) -> Int {
+pub spec fn start_for(stair: Stair, steps_to: [Int], rise: Fraction, level: Int) -> Int {
   require 0 <= level < stair.levels.size, steps_to.size == stair.levels.size
 
   (stair.levels[level].height + stair.levels[level].finish) * rise.denominator
@@ -86,7 +86,13 @@ proof fn suitable_steps_build(stair: Stair, steps_to: [Int], rise: Fraction) {
   }
 }
 
-proof fn starts_are_near(stair: Stair, steps_to: [Int], rise: Fraction, level: Int, other: Int) {
+pub proof fn starts_are_near(
+  stair: Stair,
+  steps_to: [Int],
+  rise: Fraction,
+  level: Int,
+  other: Int,
+) {
   require steps_to.size == stair.levels.size, search.suits(stair, steps_to, rise)
   require 0 <= level < stair.levels.size, 0 <= other < stair.levels.size
   claim start_for(stair, steps_to, rise, other) - start_for(stair, steps_to, rise, level)

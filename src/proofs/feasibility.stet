@@ -48,8 +48,37 @@ spec fn is_route(stair: Stair, datum: Int, top: Int, route: Route) -> Bool {
     }
 }
 
-spec fn has_route(stair: Stair, datum: Int) -> Bool {
-  any route: Route { is_route(stair, datum, stair.flights.size, route) }
+spec fn is_whole_route(stair: Stair, datum: Int, route: Route) -> Bool {
+  is_route(stair, datum, stair.flights.size, route)
+}
+
+spec fn has_route_at(stair: Stair, datum: Int, rise: Fraction) -> Bool {
+  opaque
+  any route: Route { is_whole_route(stair, datum, route) and route.rise == rise }
+}
+
+// Whether the route has these counts of steps, as far as they go.
+spec fn takes(route: Route, steps_to: [Int]) -> Bool {
+  steps_to.size <= route.steps.size
+    and every level, steps in steps_to { route.steps[level] == route.steps[0] + steps }
+}
+
+// Whether the stair can be built with these steps, each a whole number of rises from the datum.
+spec fn is_placed(stair: Stair, datum: Int, steps_to: [Int], rise: Fraction) -> Bool {
+  opaque
+  any route: Route {
+    is_whole_route(stair, datum, route) and route.rise == rise and takes(route, steps_to)
+  }
+}
+
+spec fn are_all_datums(stair: Stair, heights: [Int]) -> Bool {
+  every steps_to: List<Int> {
+    every rise: Fraction {
+      if search.suits_whole(stair, steps_to, rise) {
+        any datum in heights { is_placed(stair, datum, steps_to, rise) }
+      }
+    }
+  }
 }
 
 spec fn is_reached(stair: Stair, datum: Int, level: Int, spot: Spot) -> Bool {
@@ -132,29 +161,48 @@ proof fn head_is_reached(
   }
 }
 
-// A route has a foothold on every level, and a foothold on the top floor has a route.
-proof fn footholds_decide(stair: Stair, datum: Int, level: Size, footholds: [Foothold]) {
+// A route has a foothold on every level, so if one level has none, then nor has the top floor.
+proof fn top_is_cut_off(stair: Stair, datum: Int, level: Size, footholds: [Foothold]) {
   require level <= stair.flights.size, are_all_footholds(stair, datum, level, footholds)
-  claim if footholds.size == 0 { not has_route(stair, datum) }
-  claim if footholds.size > 0 and level == stair.flights.size { has_route(stair, datum) }
+  claim if footholds.size == 0 {
+    are_all_footholds(stair, datum, stair.flights.size, footholds)
+  }
 
   prove every route: Route {
-    if is_route(stair, datum, stair.flights.size, route) { footholds.size > 0 }
+    if is_whole_route(stair, datum, route) { footholds.size > 0 }
   } by {
     route_reaches(stair, datum, level, route)
     prove holds(footholds, spot_at(route, level))
   }
+}
 
-  if footholds.first() is some(first) {
-    spec spot = Spot { steps: first.steps, rise: first.rises.low }
+spec fn hold_rise(footholds: [Foothold], rise: Fraction) -> Bool {
+  any foothold in footholds { foothold.rises.has(rise) }
+}
+
+proof fn summits_decide(stair: Stair, datum: Int, footholds: [Foothold], rise: Fraction) {
+  require are_all_footholds(stair, datum, stair.flights.size, footholds)
+  claim hold_rise(footholds, rise) == has_route_at(stair, datum, rise)
+
+  prove every route: Route {
+    if is_whole_route(stair, datum, route) and route.rise == rise { hold_rise(footholds, rise) }
+  } by {
+    route_reaches(stair, datum, stair.flights.size, route)
+    prove holds(footholds, spot_at(route, stair.flights.size))
+  }
+
+  prove every foothold in footholds {
+    if foothold.rises.has(rise) { has_route_at(stair, datum, rise) }
+  } by {
+    spec spot = Spot { steps: foothold.steps, rise }
     prove holds(footholds, spot)
-    prove is_reached(stair, datum, level, spot)
+    prove is_reached(stair, datum, stair.flights.size, spot)
   }
 }
 
 proof fn route_builds(stair: Stair, datum: Int, route: Route) {
-  require is_route(stair, datum, stair.flights.size, route)
-  claim can_build_whole(stair)
+  require is_whole_route(stair, datum, route)
+  claim agreement.can_build_at(stair, range_list(0, stair.flights.size), route.rise)
 
   spec rise = route.rise
   spec attempt = Attempt {
@@ -182,85 +230,86 @@ spec fn packing_on(stair: Stair, datum: Int, route: Route, level: Int) -> Int {
     + route.steps[level] * route.rise.numerator
 }
 
-// The stair is lowered until the level with the least packing has none.
-proof fn lowering_gives_a_route(stair: Stair, rise: Fraction, attempt: Attempt, thinnest: Int) {
-  require agreement.builds_all(stair, rise, attempt), 0 <= thinnest < stair.levels.size
-  require attempt.packing.size == stair.levels.size, attempt.steps_to.size == stair.levels.size
-  require every packing in attempt.packing { attempt.packing[thinnest] <= packing }
-  claim has_route(stair, stair.levels[thinnest].lowest())
+// Whether this level is left with no packing when the stair is lowered as far as it can go.
+spec fn is_unpacked(stair: Stair, steps_to: [Int], rise: Fraction, level: Int) -> Bool {
+  steps_to.size == stair.levels.size
+    and 0 <= level < stair.levels.size
+    and every other in 0..stair.levels.size {
+      start_for(stair, steps_to, rise, other) <= start_for(stair, steps_to, rise, level)
+    }
+}
 
-  spec datum = stair.levels[thinnest].lowest()
-  spec route = Route {
-    steps: attempt.steps_to.map(steps => steps - attempt.steps_to[thinnest]),
-    rise,
-  }
+proof fn lowering_places_it(stair: Stair, steps_to: [Int], rise: Fraction, unpacked: Int) {
+  require search.suits_whole(stair, steps_to, rise), is_unpacked(stair, steps_to, rise, unpacked)
+  claim is_placed(stair, stair.levels[unpacked].lowest(), steps_to, rise)
 
+  spec datum = stair.levels[unpacked].lowest()
+  spec route = Route { steps: steps_to.map(steps => steps - steps_to[unpacked]), rise }
   prove every level in 0..stair.levels.size {
     is_on(stair.levels[level], datum, spot_at(route, level))
   } by {
-    if level < thinnest {
-      agreement.built_flights_add_up(stair, rise, attempt, level, thinnest)
-    }
-
-    if thinnest < level {
-      agreement.built_flights_add_up(stair, rise, attempt, thinnest, level)
-    }
+    agreement.starts_are_near(stair, steps_to, rise, level, unpacked)
   }
 
   prove every flight in 0..stair.flights.size {
-    search.is_comfortable(stair.limits, rise)
-      and can_take(stair, flight, route.steps[flight + 1] - route.steps[flight], rise)
-  } by {
-    agreement.fitting_going_has_room(
-      stair.limits,
-      stair.flights[flight],
-      attempt.steps_to[flight + 1] - attempt.steps_to[flight],
-      rise,
-      attempt.going,
-    )
+    can_take(stair, flight, route.steps[flight + 1] - route.steps[flight], rise)
   }
+
+  prove is_whole_route(stair, datum, route) and takes(route, steps_to)
 }
 
-spec fn has_unpacked_routes(stair: Stair) -> Bool {
-  (any level in stair.levels { has_route(stair, level.lowest()) }) and every level in stair.levels {
-    if level.max_packing == 0 { has_route(stair, level.lowest()) }
-  }
+spec fn is_placed_unpacked(stair: Stair, steps_to: [Int], rise: Fraction) -> Bool {
+  (any level in stair.levels { is_placed(stair, level.lowest(), steps_to, rise) })
+    and every level in stair.levels {
+      if level.max_packing == 0 { is_placed(stair, level.lowest(), steps_to, rise) }
+    }
 }
 
-proof fn attempt_has_routes(stair: Stair, rise: Fraction, attempt: Attempt) {
-  require agreement.builds_all(stair, rise, attempt)
-  claim has_unpacked_routes(stair)
+proof fn some_level_is_unpacked(stair: Stair, steps_to: [Int], rise: Fraction) {
+  require search.suits_whole(stair, steps_to, rise)
+  claim is_placed_unpacked(stair, steps_to, rise)
 
-  spec negated = attempt.packing.map(packing => -packing)
-  spec thinnest = agreement.position_of_max(negated)
-  lowering_gives_a_route(stair, rise, attempt, thinnest)
+  spec starts =
+    range_list(0, stair.levels.size).map(level => start_for(stair, steps_to, rise, level))
+  spec unpacked = agreement.position_of_max(starts)
+  prove every other in 0..stair.levels.size {
+    starts[other] == start_for(stair, steps_to, rise, other)
+  }
+
+  lowering_places_it(stair, steps_to, rise, unpacked)
   prove every index, level in stair.levels {
-    if level.max_packing == 0 { has_route(stair, level.lowest()) }
+    if level.max_packing == 0 { is_placed(stair, level.lowest(), steps_to, rise) }
   } by {
-    lowering_gives_a_route(stair, rise, attempt, index)
+    agreement.starts_are_near(stair, steps_to, rise, index, unpacked)
+    lowering_places_it(stair, steps_to, rise, index)
   }
 }
 
-proof fn routes_decide(stair: Stair) {
-  claim every level in stair.levels {
-    if has_route(stair, level.lowest()) { can_build_whole(stair) }
-  }
+// Whether one of these datums has a route at this rise just when the stair can be built with it.
+spec fn are_decisive(stair: Stair, heights: [Int], rise: Fraction) -> Bool {
+  is_routed = any datum in heights { has_route_at(stair, datum, rise) }
+  is_routed == search.is_possible(stair, rise)
+    and is_routed == agreement.can_build_at(stair, range_list(0, stair.flights.size), rise)
+}
 
-  claim if can_build_whole(stair) { has_unpacked_routes(stair) }
+proof fn routes_decide(stair: Stair, heights: [Int], rise: Fraction) {
+  require are_all_datums(stair, heights)
+  claim are_decisive(stair, heights, rise)
 
-  prove every level in stair.levels {
+  agreement.search_decides(stair, rise)
+  prove every datum in heights {
     every route: Route {
-      if is_route(stair, level.lowest(), stair.flights.size, route) { can_build_whole(stair) }
+      if is_whole_route(stair, datum, route) and route.rise == rise {
+        search.is_possible(stair, rise)
+      }
     }
   } by {
-    route_builds(stair, level.lowest(), route)
+    route_builds(stair, datum, route)
   }
 
-  prove every rise: Fraction {
-    every attempt: Attempt {
-      if agreement.builds_all(stair, rise, attempt) { has_unpacked_routes(stair) }
+  prove every steps_to: List<Int> {
+    if search.suits_whole(stair, steps_to, rise) {
+      any datum in heights { has_route_at(stair, datum, rise) }
     }
-  } by {
-    attempt_has_routes(stair, rise, attempt)
   }
 }

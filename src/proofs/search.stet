@@ -18,6 +18,11 @@ proof fn one_more_level(stair: Stair, steps_to: [Int], total: Int, rise: Fractio
     == (suits(stair, steps_to, rise) and suits_next(stair, steps_to, total, rise))
 }
 
+proof fn start_suits(stair: Stair, steps_to: [Int], level_count: Int, rise: Fraction) {
+  require suits(stair, steps_to, rise), 1 <= level_count <= steps_to.size
+  claim suits(stair, steps_to[..level_count], rise)
+}
+
 proof fn one_level_bounds_the_counts(stair: Stair, plan: Plan, level: Int, fewest: Int, most: Int) {
   require is_exact(stair, plan), 0 <= level < plan.steps_to.size < stair.levels.size
 
@@ -47,6 +52,7 @@ spec fn is_tried(stair: Stair, plan: Plan, count: Int, found: [Plan]) -> Bool {
 
 // The counts of any plan begin with those of a plan that's one flight shorter.
 proof fn none_is_missed(stair: Stair, flight: Size, below: [Plan], found: [Plan]) {
+  require flight < stair.flights.size
   require are_all_plans(stair, flight + 1, below), are_exact(stair, flight + 2, found)
   require every plan in below {
     every count: Int { is_tried(stair, plan, count, found) }
@@ -56,15 +62,38 @@ proof fn none_is_missed(stair: Stair, flight: Size, below: [Plan], found: [Plan]
 
   prove every steps_to: List<Int> {
     every rise: Fraction {
-      if steps_to.size == flight + 2 and suits(stair, steps_to, rise) {
-        any plan in found { plan.steps_to == steps_to }
+      if suits_whole(stair, steps_to, rise) {
+        any plan in found { plan.steps_to == steps_to[..flight + 2] }
       }
     }
   } by {
     spec start = steps_to[..flight + 1]
     spec count = steps_to[flight + 1] - steps_to[flight]
-    one_more_level(stair, start, steps_to[flight + 1], rise)
+    start_suits(stair, steps_to, flight + 2, rise)
+    prove start + [steps_to[flight + 1]] == steps_to[..flight + 2]
     prove every plan in below { is_tried(stair, plan, count, found) }
+  }
+}
+
+proof fn only_dead_ends_are_lost(stair: Stair, level_count: Int, found: [Plan], kept: [Plan]) {
+  require are_all_plans(stair, level_count, found), are_exact(stair, level_count, kept)
+  require every plan in found {
+    if leads_to_top(stair, plan) { kept.has(plan) }
+  }
+
+  claim are_all_plans(stair, level_count, kept)
+
+  prove every steps_to: List<Int> {
+    every rise: Fraction {
+      if suits_whole(stair, steps_to, rise) {
+        any plan in kept { plan.steps_to == steps_to[..level_count] }
+      }
+    }
+  } by {
+    start_suits(stair, steps_to, level_count, rise)
+    prove every plan in found {
+      if plan.steps_to == steps_to[..level_count] { leads_to_top(stair, plan) }
+    }
   }
 }
 
