@@ -237,7 +237,37 @@ test "a flight that falls between two counts has its rises rounded" with scenari
         6 steps: only ~190.5
         7 steps: only ~163
       """
-    expect reason_for(input.replace("170 to", "170.1 to")).contains("a rise of ~170 to 185.")
+    expect reason_for(input.replace("170 to", "170.1 to")).contains("a rise of 170.1 to 185.")
+  })
+}
+
+test "a limit that was typed is quoted exactly" with scenarios {
+  with_tool(() => {
+    expect reason_for(one_flight("units in; rise 7 to 7.72; going 10 to 11", "60", "24"))
+      .ends_with("with a rise of 7 to 7.72.\n  3 steps: only 8\n  4 steps: only 6")
+  })
+}
+
+fn with_stride(rise: Str, stride: Str) -> Text {
+  one_flight("units in; rise {rise}; going 10 to 11; stride {stride}", "60", "23")
+}
+
+test "an end that's worked out from the stride is still rounded" with scenarios {
+  with_tool(() => {
+    expect reason_for(with_stride("6.53 to 7 3/4", "22 to 25.1")) == """
+      no layout works.
+
+      Flight 'Main' has no whole count of steps with a rise of 6.53 to ~7 9/16, which is all that your stride and going leave.
+        3 steps: only ~7 11/16, too high for the stride
+        4 steps: only 5 3/4, too low for the rise
+      """
+  })
+}
+
+test "a stride that leaves only a limit that was typed doesn't round it" with scenarios {
+  with_tool(() => {
+    expect reason_for(with_stride("6.53 to 7.2", "22 to 23.06")).contains("a rise of only 6.53,")
+    expect reason_for(with_stride("6.53 to 7.2", "25.4 to 26")).contains("a rise of only 7.2,")
   })
 }
 
