@@ -200,7 +200,10 @@ fn check_no_count(
     typed.least * lowest.scale < lowest.parts or highest.parts < typed.most * highest.scale
   source = if is_narrowed { ", which is all that your stride and going leave" } else { "" }
   limits = blanks(reason, "has no whole count of steps with a rise of _{source}.")[0]
-  quoted += range_ends(limits, lowest, highest)
+  quoted += range_ends(limits, lowest, highest).map(end => Quoted {
+    ..end,
+    is_typed: [typed.least, typed.most].any(limit => limit * end.rise.scale == end.rise.parts),
+  })
 
   // It shows the last count whose steps are too high, if there is one, and the first that's too
   // low.

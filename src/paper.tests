@@ -68,8 +68,8 @@ pub fn on_tape(ruler: Ruler, length: Rise) -> Text {
   if length.parts % (ruler.graduation * length.scale) == 0 { mark } else { "~{mark}" }
 }
 
-// A rise as it was printed, and what it really is.
-pub data Quoted { cell: Text, rise: Rise }
+// A rise as it was printed, and what it really is. It may be a limit that the builder typed.
+pub data Quoted { cell: Text, rise: Rise, is_typed: Bool = false }
 
 // The one or two rises in a cell that should give this range.
 pub fn range_ends(cell: Str, low: Rise, high: Rise) -> List<Quoted> {
@@ -101,7 +101,7 @@ pub fn check_rises(quoted: [Quoted], least_places: Int = 3) -> Int {
   var places = least_places
   while quoted.any(a => quoted.any(b => are_confused(a.rise, b.rise, places))) { places += 1 }
 
-  for Quoted { cell, rise } in quoted {
+  for Quoted { cell, rise, .. } in quoted {
     expect not (cell.has('.') and cell.ends_with("0"))
     if rise.parts % rise.scale == 0 {
       expect exact(cell) * rise.scale == rise.parts
@@ -117,14 +117,18 @@ pub fn check_rises(quoted: [Quoted], least_places: Int = 3) -> Int {
 // Checks all of the rises in one failure with --tape, and returns how they're given.
 pub fn check_taped_rises(ruler: Ruler, quoted: [Quoted]) -> Text {
   check_order(quoted)
-  for Quoted { cell, rise } in quoted {
+  for Quoted { cell, rise, .. } in quoted {
     error = read_rise(cell) * rise.scale - i128(rise.parts) * 10.pow(18)
     reach = if cell.starts_with("~") { i128(ruler.graduation) * rise.scale * 10.pow(18) } else { 0 }
     expect 2 * error.abs() <= reach
   }
 
   if not quoted.any(a => quoted.any(b => share_a_graduation(ruler, a.rise, b.rise))) {
-    for Quoted { cell, rise } in quoted { expect cell == on_tape(ruler, rise) }
+    for Quoted { cell, rise, is_typed } in quoted {
+      expect cell
+        == if is_typed { ruler.show(rise.parts / rise.scale) } else { on_tape(ruler, rise) }
+    }
+
     return "graduations"
   }
 

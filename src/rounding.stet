@@ -38,7 +38,7 @@ pub fn precision_for(values: [Fraction], asked: Precision, graduation: Positive)
     every b in values {
       if not b.is_at_most(a) {
         match result {
-          :graduation => a.round_to(graduation) < b.round_to(graduation)
+          :graduation => read_in_order(a, b, graduation)
           :places(places) => look_in_order(a, b, places)
         }
       }
@@ -96,6 +96,13 @@ pub spec fn look_in_order(a: Fraction, b: Fraction, places: Size) -> Bool {
   round(a, places) < round(b, places)
     and round(a, places) * b.denominator * ticks_per_unit < b.numerator * 10.pow(places)
     and a.numerator * 10.pow(places) < round(b, places) * a.denominator * ticks_per_unit
+}
+
+// The same for graduations, beside which the builder's own limits are printed exactly.
+pub spec fn read_in_order(a: Fraction, b: Fraction, graduation: Positive) -> Bool {
+  a.round_to(graduation) < b.round_to(graduation)
+    and a.round_to(graduation) * b.denominator < b.numerator
+    and a.numerator < b.round_to(graduation) * a.denominator
 }
 
 // Whether the value, rounded to these places, is within half a graduation of the truth.
