@@ -1,7 +1,7 @@
 # Notes
 
 ## Open questions about the spec
-- What should `--tape` show when two different rises in a failure round to the same graduation? The ticket wants every rise rounded, but then two flights could each have `only ~7 1/16` and "no rise in common", against rule 8. The rule is kept, and that failure's rises are all given in decimals.
+None.
 
 ## Rules that must always hold
 1. Every step of my stair is the same height, and the steps and finishes add up exactly to each finished floor height.
@@ -32,7 +32,7 @@
 - A mark that's midway between two graduations goes to the higher one.
 - A failure names every flight that fails on its own. If there's none, it names one group that disagrees, favouring the lower flights. There may be another group, which shows once that one is mended.
 - Without `--tape`, a failure rounds its rises to the fewest places, three at least, at which no two different ones in the message round to the same number. Those that are printed exactly count too, and so do the limits where they're shown. A half rounds up, and zeros at the end are dropped. A stair that has a layout always gets three places.
-- With `--tape`, a failure rounds its rises to graduations, and that includes the limits where they're shown. If two different ones would get the same graduation, even the two ends of one range, or one with a `~` and one without, the whole message is printed as it is without `--tape`. If the graduation is under 0.001, it then has four places at least, for rule 12.
+- With `--tape`, a failure rounds its rises to graduations, except that an end of `a rise of A to B` is exact if it equals either number on the `rise` line. A `Range of rise` is rounded even where it ends on a limit. If two different rises would get the same graduation, even the two ends of one range, or a limit that's shown exactly and a rise beside it, the whole message is printed as it is without `--tape`. If the graduation is under 0.001, it then has four places at least, for rule 12.
 - `--tape` doesn't round the lines of a remedy, for rule 9. Its amounts are whole graduations anyway.
 - The length that a flight is said to need is rounded up to a graduation.
 - A number has to be a whole count of 1/8000 of the unit, which covers thousandths and sixty-fourths, and no further from 0 than 1,000,000. A fraction has to be less than 1, so that 71/4 isn't taken when 7 1/4 was meant.

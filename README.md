@@ -124,9 +124,9 @@ Porch    9 1/4        0     3/4         10
 
 Each is rounded from its own true value, so a row may not seem to add up. It has a `~` unless it's exactly on a graduation, and one that's midway goes to the higher. `only` still means that a range holds just one rise, so a layout with a narrow range can show `~175 to ~175`.
 
-The Height, Finish and Available columns stay as they are. So do the rise in `7 steps of exactly 7 1/7 in`, the marking table, the two lengths for a flight that's too short, refusals, and the lines of a remedy, which have to work as they're printed. `--tape` goes with any other option, and changes no layout, mark or exit code.
+The Height, Finish and Available columns stay as they are. So do the rise in `7 steps of exactly 7 1/7 in`, the marking table, the two lengths for a flight that's too short, your own limits in `a rise of 7 to 7.72`, refusals, and the lines of a remedy, which have to work as they're printed. An end of that range of rise that's worked out from the stride is rounded. `--tape` goes with any other option, and changes no layout, mark or exit code.
 
-If two different rises in a failure would round to the same graduation, you couldn't see why it fails. All the rises in that message are then given in decimals, as they are without `--tape`, but to four places at least if your marks are finer than 0.001.
+If two different rises in a failure would round to the same graduation, counting the ends of that range, you couldn't see why it fails. All the rises in that message are then given in decimals, as they are without `--tape`, but to four places at least if your marks are finer than 0.001.
 
 ## Mending a stair that has no layout
 With `--remedies`, the reason is followed by what to change, on standard output. The exit code is still 1. This is for examples/tower.stair:
@@ -173,7 +173,7 @@ These are proved of a failure. src/agreement.stet says what it means for flights
 - For a flight that falls between two counts, the rise or the stride is blamed just when none of a count's rises meets it, and they're too high or too low for it as said. That the blame is printed just when the stride narrows your rise is only tested.
 - Otherwise two or more flights are named. They can't be built with one step height, and could be if any one of them were left out.
 - The named flights are found to have "no rise in common" just when they couldn't share one even with landings of their own.
-- The greater of two rises always gets the greater number, with or without `--tape`. Decimals have the fewest places that tell the rises apart: three at least, or four for `--tape` with marks finer than 0.001. That every rise in the message is among those compared is only tested.
+- The greater of two rises always gets the greater number, with or without `--tape`, even if one of them is printed exactly. Decimals have the fewest places that tell the rises apart: three at least, or four for `--tape` with marks finer than 0.001. That every rise in the message is among those compared is only tested.
 
 These are proved of `--tape`.
 - A length that's rounded to a graduation gets the nearest, or the higher if it's midway, and has a `~` just when it isn't exactly on one.
@@ -191,7 +191,7 @@ These are only tested:
 - **The choices among what's workable:** which rise, going and packing a layout gets, and which group is named if several disagree. These are compared with the slow solver.
 - **The printed remedies.** Drawn stairs' remedies are typed back into their files. Each file has to be accepted and give the printed steps, its lines have to change just what the words say, and it has to fail with a graduation less of any amount.
 - **The choices among remedies:** their order, leaving out repeats, and how the landings share a change between them. These are compared with a slow search that tries every amount, on stairs of up to 4 flights.
-- **What `--tape` rounds, and that it changes nothing else.** Drawn stairs are run with and without it. Each length that's worked out has to be the slow solver's, to the nearest graduation, and the rest of the tables, the remedies and the exit code have to be the same. Failures are read back as above, with graduations from 1/8000 of the unit to 5 mm, or in inches to the coarsest that's allowed.
+- **What `--tape` rounds, and that it changes nothing else.** Drawn stairs are run with and without it. Each length that's worked out has to be the slow solver's, to the nearest graduation, and the rest of the tables, the remedies and the exit code have to be the same. Failures are read back as above, and have to quote your own limits exactly, with graduations from 1/8000 of the unit to 5 mm, or in inches to the coarsest that's allowed.
 - **That a tower with few layouts doesn't run out of memory.** Drawn towers of twenty flights, whose loose landings give millions of ways to start up them, have to get their layouts or their reason in 16 MB. So do the remedies for one such tower.
 - The exit codes, and stopping when there are too many counts of steps to try. A flight that fails on its own is named even then.
 

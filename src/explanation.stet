@@ -1,7 +1,8 @@
 // Words the reason why a stair has no layout.
 import unicode
 import ./conflicts { Conflict, Misfit }
-import ./fraction { Interval, Positive }
+import ./fraction { Fraction, Interval, Positive }
+import ./lengths
 import ./near_misses { Broken }
 import ./rounding { Precision }
 import ./search
@@ -54,22 +55,30 @@ fn explain_misfit(stair: Stair, misfit: Misfit, precision: Precision) -> Text {
 }
 
 fn explain_no_count(stair: Stair, flight: Size, too_many: Positive, precision: Precision) -> Text {
-  ruler = stair.ruler
   typed = search.typed_rises(stair.limits)
   comfortable = search.comfortable_rises(stair.limits)
   is_narrowed = not (comfortable.has(typed.low) and comfortable.has(typed.high))
-  var text =
-    "has no whole count of steps with a rise of {ruler.show_interval(comfortable, precision)}"
+  allowed = lengths.show_range(comfortable, end => show_limit(stair, end, precision))
+  var text = "has no whole count of steps with a rise of {allowed}"
   text.add(if is_narrowed { ", which is all that your stride and going leave." } else { "." })
   for miss in near_misses.find(stair, flight, too_many) {
     steps = miss.count.with_noun("step", "steps")
-    text.add("\n  {steps}: {ruler.show_interval(miss.rises, precision)}")
+    text.add("\n  {steps}: {stair.ruler.show_interval(miss.rises, precision)}")
     if is_narrowed {
       text.add(", too {miss.side.name} for {limit_names(miss.broken)}")
     }
   }
 
   text
+}
+
+// A limit that the builder typed is never rounded, but one that's worked out from the stride is.
+fn show_limit(stair: Stair, limit: Fraction, precision: Precision) -> Text {
+  for typed in [stair.limits.rise.least, stair.limits.rise.most] {
+    if limit.numerator == typed * limit.denominator { return stair.ruler.show(typed) }
+  }
+
+  stair.ruler.show_fraction(limit, precision)
 }
 
 table limit_names(broken: Broken) -> Str {

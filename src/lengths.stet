@@ -116,8 +116,12 @@ fn Ruler.show_to_places(self, ticks: Fraction, places: Size) -> Text {
 }
 
 pub fn Ruler.show_interval(self, ticks: Interval, precision: Precision = usual_precision) -> Text {
-  if ticks.high.is_at_most(ticks.low) { return "only {@show_fraction(ticks.low, precision)}" }
-  "{@show_fraction(ticks.low, precision)} to {@show_fraction(ticks.high, precision)}"
+  show_range(ticks, end => @show_fraction(end, precision))
+}
+
+pub fn show_range(ticks: Interval, show_end: fn(Fraction) -> Text) -> Text {
+  if ticks.high.is_at_most(ticks.low) { return "only {show_end(ticks.low)}" }
+  "{show_end(ticks.low)} to {show_end(ticks.high)}"
 }
 
 type Millionths = Decimal(6)
