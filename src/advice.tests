@@ -132,6 +132,37 @@ test "a landing isn't cut down to the level beneath it" with scenarios {
   expect_advice(input, "No remedy found.")
 }
 
+const two_landings = """
+  rise 150 to 190
+  going 230 to 300
+  level Hall: height 0
+  flight A: length 2000
+  level Landing: height 1020
+  flight B: length 2000
+  level Landing: height 2030
+  flight C: length 2000
+  level Loft: height 3060
+  """
+
+const second_landing_remedies = """
+  Any one of these would give a layout:
+
+  1. pack 'Landing' above 'B' 10 more; steps 6 + 6 + 6
+    level Landing: height 2030, pack 10, finish 0
+
+  2. cut 'Landing' above 'B' by 160; steps 6 + 5 + 7
+    level Landing: height 1870, pack 160, finish 0
+  """
+
+test "a landing that shares its name is told by the flight that climbs to it" with scenarios {
+  expect_advice(two_landings, second_landing_remedies)
+}
+
+test "so is a landing that shares its name with a floor" with scenarios {
+  input = two_landings.replace("Landing: height 1020", "Turn: height 1020")
+  expect_advice(input.replace(each("Hall", "Loft"), "Landing"), second_landing_remedies)
+}
+
 // What a line of a file is about, such as "rise" or "level Turn".
 fn subject(line: Str) -> Text {
   (before, after) = line.cut('#').0.cut(':')
