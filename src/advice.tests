@@ -170,23 +170,34 @@ fn subject(line: Str) -> Text {
   words.first_items(if after is none { 1 } else { words.size }).join(" ")
 }
 
-// Puts each new line in place of the one that's about the same thing.
-fn retyped(file: Str, new_lines: [Str]) -> Text {
+// Puts each new line in place of the only one that it could be for, going by its action's words.
+fn retyped(file: Str, actions: [Str], new_lines: [Str]) -> Text {
   var lines = file.lines().map(line => "{line}")
-  for line in new_lines {
-    index = lines.find_where(typed => subject(typed) == subject(line)) else panic("{line}")
-    lines[index] = "{line}"
+  subjects = lines.map(line => subject(line))
+  for number, line in new_lines {
+    var places = List.filled_by(lines.size, at => at).filter(at => subjects[at] == subject(line))
+    if actions[number].cut_text(" above '").1 is some(rest) {
+      flight = "flight {rest.cut('\'').0}"
+      expect places.size > 1
+      places.retain(at => subjects[..at].last_where(is_flight) == flight)
+    }
+
+    expect places.size == 1
+    lines[places[0]] = "{line}"
   }
 
   lines.join("\n")
 }
 
+fn is_flight(about: Text) -> Bool { about.starts_with("flight ") }
+
 // Takes this many ticks of a remedy's action back. `action` is as printed, but for its amount.
 fn taken_back(typed: Stair, take mended: Stair, action: Str, ticks: Int) -> Stair {
-  for edit level in mended.levels {
-    if action == "cut '{level.name}' by" { level.height += ticks }
-    if action == "cut '{level.name}' by" or action == "pack '{level.name}'" {
-      level.max_packing -= ticks
+  for index, flight in typed.flights {
+    edit level = mended.levels[index + 1]
+    for landing in ["'{level.name}'", "'{level.name}' above '{flight.name}'"] {
+      if action == "cut {landing} by" { level.height += ticks }
+      if action == "cut {landing} by" or action == "pack {landing}" { level.max_packing -= ticks }
     }
   }
 
@@ -215,11 +226,11 @@ fn narrowed(typed: Bounds, wider: Bounds, ticks: Int) -> Bounds {
   Bounds { ..wider, most: wider.most - ticks }
 }
 
-// Follows one printed remedy as the builder would, and returns the verbs that it uses.
+// Follows one printed remedy as the builder would, and returns the key words that it uses.
 fn follow(stair: Stair, file: Str, number: Int, remedy: [Str]) -> List<Text> {
   [actions, steps] = blanks(remedy[0], "{number}. _; steps _") else panic("{remedy}")
   expect remedy[1..].all(line => line.starts_with("  "))
-  new_file = retyped(file, remedy[1..])
+  new_file = retyped(file, actions.split_text(", "), remedy[1..])
   run = run_command("--list 1", input: new_file)
   expect run.exit_code == 0
   expect run.stdout.lines()[3].starts_with("1       {steps}  ")
@@ -239,12 +250,23 @@ fn follow(stair: Stair, file: Str, number: Int, remedy: [Str]) -> List<Text> {
 
   // The lines change just what the words say, and each line changes something.
   expect undone == stair and verbs.size == remedy.size - 1
+  if actions.contains(" above ") { verbs.push("above") }
   verbs
 }
 
 fn follow_each_remedy(seed: u64) -> List<Text> {
   var rng = random.new(seed)
-  stair = if rng.chance(0.8) { drawn.stair(0.15, edit rng) } else { drawn.close_stair(edit rng) }
+  var stair = if rng.chance(0.8) {
+    drawn.stair(0.15, edit rng)
+  } else {
+    drawn.close_stair(edit rng)
+  }
+
+  // Some levels share a name with each other, or with a flight.
+  for edit level in stair.levels {
+    if rng.chance(0.4) { level.name = ["Landing", "Run 1"][rng.below(2)] }
+  }
+
   file = typist.file(stair, edit rng)
   run = run_command("--remedies", input: file)
   expect run.exit_code == if remedy_model.can_build(stair) { 0 } else { 1 }
@@ -269,6 +291,6 @@ test "the drawn stairs reach each wording of a remedy" with scenarios {
   with_tool(() => {
     var seen = Set<Text>()
     for seed in 0..150 { seen.extend(follow_each_remedy(u64(seed))) }
-    expect seen.keys().sorted() == ["cut", "lengthen", "pack", "widen"]
+    expect seen.keys().sorted() == ["above", "cut", "lengthen", "pack", "widen"]
   })
 }
