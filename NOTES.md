@@ -19,6 +19,7 @@ None.
 13. `--tape` changes only how lengths are shown. I get the same layouts in the same order, the same marks and the same exit code.
 14. I never get marks whose graduation is more than a tenth of my highest rise.
 15. When a count of steps is refused, every limit that's blamed is one that it really breaks.
+16. Each remedy says, beyond doubt, which line of my file to replace.
 
 ## Other rules
 - The comfort limits are the rise, the going, the stride and the steps in a flight.
@@ -47,5 +48,5 @@ None.
 - A landing that can't take the whole of that amount is allowed as many graduations as it can. That goes for the limit of 1,000,000 on `pack`, as well as for the level beneath.
 - The tenth that a limit may move is a tenth of the end that moves. No remedy takes a number past 1,000,000, or the lowest rise under 1 or under a flight's finish.
 - A remedy repeats an earlier one if it changes the same things by the same amounts. Rule 11 is then met by the earlier one.
-- Landings may share a name, and a remedy then tells them apart only by the heights in its lines.
+- Levels may share a name. Two names are the same if they're printed the same, so spacing doesn't tell them apart, but capitals do.
 - With `--remedies`, the reason for the failure is printed first, without `Try --remedies.` If the search for remedies needs more than 2 GiB, as it does when a mended stair has millions of layouts, a line that says so follows, and the exit code is 3. Rule 11 then gives way. The search has no limit on its time. If it's the search of the stair as typed that stops, no reason is known, and no remedies are looked for.

@@ -139,7 +139,7 @@ Any one of these would give a layout:
   level Second landing: height 1545, pack 44, finish 20
 ```
 
-Choose one remedy, and put the lines under it in place of yours. The steps are those of the layout 1 that you'll then get. Remedies are listed in this order, each kind from the bottom up. A landing is a level between two flights.
+Choose one remedy, and put the lines under it in place of yours. The steps are those of the layout 1 that you'll then get. Remedies are listed in this order, each kind from the bottom up. A landing is a level between two flights. If any other level has its name, the flight that climbs to it is added, as in `cut 'Landing' above 'B' by 160`.
 
 1. Each landing alone, packed more.
 2. Each landing alone, cut. Its `height` goes down and its `pack` goes up by as much, so it can still end as high as before.
@@ -189,7 +189,7 @@ These are only tested:
 - **The printed tables.** The command is run on hundreds of drawn stairs, of up to 8 flights of up to 18 steps, and its tables are read back. They have to add up, keep to the limits, and match the layout that was asked for, as a separate slow solver finds it.
 - **The printed failures.** Every name, count, range, blamed limit and verdict is read back in the same way, from drawn stairs of that size, some with rises a hair apart. The rises have to read in their true order, and match long division to the fewest places.
 - **The choices among what's workable:** which rise, going and packing a layout gets, and which group is named if several disagree. These are compared with the slow solver.
-- **The printed remedies.** Drawn stairs' remedies are typed back into their files. Each file has to be accepted and give the printed steps, its lines have to change just what the words say, and it has to fail with a graduation less of any amount.
+- **The printed remedies.** Drawn stairs' remedies are typed back into their files, in which levels often share a name. The words have to leave just one line to replace with each new one. Each file has to be accepted and give the printed steps, its lines have to change just what the words say, and it has to fail with a graduation less of any amount.
 - **The choices among remedies:** their order, leaving out repeats, and how the landings share a change between them. These are compared with a slow search that tries every amount, on stairs of up to 4 flights.
 - **What `--tape` rounds, and that it changes nothing else.** Drawn stairs are run with and without it. Each length that's worked out has to be the slow solver's, to the nearest graduation, and the rest of the tables, the remedies and the exit code have to be the same. Failures are read back as above, and have to quote your own limits exactly, with graduations from 1/8000 of the unit to 5 mm, or in inches to the coarsest that's allowed.
 - **That a tower with few layouts doesn't run out of memory.** Drawn towers of twenty flights, whose loose landings give millions of ways to start up them, have to get their layouts or their reason in 16 MB. So do the remedies for one such tower.

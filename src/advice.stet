@@ -29,11 +29,18 @@ fn first_layout(mended: Stair) -> layouts.Layout {
 fn action(stair: Stair, change: Change, ticks: Int) -> Text {
   amount = stair.ruler.show(ticks)
   match change {
-    :pack(level) => "pack '{stair.levels[level].name}' {amount} more"
-    :cut(level) => "cut '{stair.levels[level].name}' by {amount}"
+    :pack(level) => "pack {landing(stair, level)} {amount} more"
+    :cut(level) => "cut {landing(stair, level)} by {amount}"
     :lengthen(flight) => "lengthen '{stair.flights[flight].name}' by {amount}"
     :lower(limit) | :raise(limit) => "widen {limit.name} by {amount}"
   }
+}
+
+// Levels may share a name, but no two flights do.
+fn landing(stair: Stair, level: Int) -> Text {
+  name = stair.levels[level].name
+  is_shared = stair.levels.count(other => other.name == name) > 1
+  if is_shared { "'{name}' above '{stair.flights[level - 1].name}'" } else { "'{name}'" }
 }
 
 // The line of the mended stair's file that the change is in. It's exact even with --tape, since it
