@@ -24,7 +24,6 @@ fn chart_for(stair: Stair, datum: Int) -> Chart? {
   }
 
   var heads = summits(stair, datum)
-  proof summits_hold_every_route(stair, datum, heads)
   if heads.is_empty() { return none }
 
   var levels = List.filled(stair.flights.size, Map<Int, List<Foothold>>())
@@ -32,6 +31,7 @@ fn chart_for(stair: Stair, datum: Int) -> Chart? {
     // No route to the top floor is lost on the way down.
     invariant hold_every_route(stair, datum, flight, heads)
 
+    // Nor is one missing from a level that's been charted.
     invariant levels.size == stair.flights.size and every above in flight..levels.size {
       charts_every_route(stair, datum, above, levels[above])
     }

@@ -172,7 +172,6 @@ proof fn top_is_cut_off(stair: Stair, datum: Int, level: Size, footholds: [Footh
     if is_whole_route(stair, datum, route) { footholds.size > 0 }
   } by {
     route_reaches(stair, datum, level, route)
-    prove holds(footholds, spot_at(route, level))
   }
 }
 
@@ -211,16 +210,7 @@ proof fn route_builds(stair: Stair, datum: Int, route: Route) {
     going: agreement.shortest_going(stair.limits, rise),
   }
 
-  prove every flight in 0..stair.flights.size {
-    agreement.builds(stair, flight, rise, attempt)
-  } by {
-    agreement.shortest_going_serves(
-      stair.limits,
-      stair.flights[flight],
-      route.steps[flight + 1] - route.steps[flight],
-      rise,
-    )
-  }
+  prove every flight in 0..stair.flights.size { agreement.builds(stair, flight, rise, attempt) }
 }
 
 spec fn packing_on(stair: Stair, datum: Int, route: Route, level: Int) -> Int {
@@ -250,12 +240,6 @@ proof fn lowering_places_it(stair: Stair, steps_to: [Int], rise: Fraction, unpac
   } by {
     agreement.starts_are_near(stair, steps_to, rise, level, unpacked)
   }
-
-  prove every flight in 0..stair.flights.size {
-    can_take(stair, flight, route.steps[flight + 1] - route.steps[flight], rise)
-  }
-
-  prove is_whole_route(stair, datum, route) and takes(route, steps_to)
 }
 
 spec fn is_placed_unpacked(stair: Stair, steps_to: [Int], rise: Fraction) -> Bool {
@@ -272,9 +256,6 @@ proof fn some_level_is_unpacked(stair: Stair, steps_to: [Int], rise: Fraction) {
   spec starts =
     range_list(0, stair.levels.size).map(level => start_for(stair, steps_to, rise, level))
   spec unpacked = agreement.position_of_max(starts)
-  prove every other in 0..stair.levels.size {
-    starts[other] == start_for(stair, steps_to, rise, other)
-  }
 
   lowering_places_it(stair, steps_to, rise, unpacked)
   prove every index, level in stair.levels {
@@ -305,11 +286,5 @@ proof fn routes_decide(stair: Stair, heights: [Int], rise: Fraction) {
     }
   } by {
     route_builds(stair, datum, route)
-  }
-
-  prove every steps_to: List<Int> {
-    if search.suits_whole(stair, steps_to, rise) {
-      any datum in heights { has_route_at(stair, datum, rise) }
-    }
   }
 }

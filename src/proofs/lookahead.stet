@@ -47,17 +47,6 @@ spec fn leads_from(stair: Stair, datum: Int, flight: Int, head: Foothold, spot: 
     and is_on(stair.levels[flight], datum, spot)
 }
 
-proof fn summits_hold_every_route(stair: Stair, datum: Int, footholds: [Foothold]) {
-  require are_all_footholds(stair, datum, stair.flights.size, footholds)
-  claim hold_every_route(stair, datum, stair.flights.size, footholds)
-
-  prove every route: Route {
-    if is_whole_route(stair, datum, route) { holds(footholds, spot_at(route, stair.flights.size)) }
-  } by {
-    route_reaches(stair, datum, stair.flights.size, route)
-  }
-}
-
 proof fn feet_hold_every_route(
   stair: Stair,
   datum: Int,
@@ -71,15 +60,6 @@ proof fn feet_hold_every_route(
   }
 
   claim hold_every_route(stair, datum, flight, feet)
-
-  prove every route: Route {
-    if is_whole_route(stair, datum, route) { holds(feet, spot_at(route, flight)) }
-  } by {
-    prove holds(heads, spot_at(route, flight + 1))
-    prove any head in heads {
-      leads_from(stair, datum, flight, head, spot_at(route, flight))
-    }
-  }
 }
 
 // Whether the route takes the plan's steps, at one of its rises.

@@ -67,10 +67,8 @@ proof fn none_is_missed(stair: Stair, flight: Size, below: [Plan], found: [Plan]
       }
     }
   } by {
-    spec start = steps_to[..flight + 1]
     spec count = steps_to[flight + 1] - steps_to[flight]
     start_suits(stair, steps_to, flight + 2, rise)
-    prove start + [steps_to[flight + 1]] == steps_to[..flight + 2]
     prove every plan in below { is_tried(stair, plan, count, found) }
   }
 }
@@ -82,19 +80,6 @@ proof fn only_dead_ends_are_lost(stair: Stair, level_count: Int, found: [Plan], 
   }
 
   claim are_all_plans(stair, level_count, kept)
-
-  prove every steps_to: List<Int> {
-    every rise: Fraction {
-      if suits_whole(stair, steps_to, rise) {
-        any plan in kept { plan.steps_to == steps_to[..level_count] }
-      }
-    }
-  } by {
-    start_suits(stair, steps_to, level_count, rise)
-    prove every plan in found {
-      if plan.steps_to == steps_to[..level_count] { leads_to_top(stair, plan) }
-    }
-  }
 }
 
 // Whether `steps_to` comes before whatever continues `start` by `count` steps or more.
