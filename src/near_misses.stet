@@ -49,33 +49,10 @@ fn near_miss(stair: Stair, flight: Size, count: Positive, side: Side) -> NearMis
 }
 
 fn blame(limits: Limits, count: Positive, rises: Interval, side: Side) -> NearMiss {
-  spec comfortable = search.comfortable_rises(limits)
-  spec is_refused = not rises.is_empty()
-    and not comfortable.is_empty()
-    and is_beyond(rises, side, comfortable.low)
-    and is_beyond(rises, side, comfortable.high)
-  claim if is_refused { is_true_blame(limits, result) }
+  claim if is_uncomfortable(limits, rises, side) { is_true_blame(limits, result) }
 
-  prove every rise: Fraction {
-    meets_stride(limits, rise)
-      == if search.stride_rises(limits) is some(striding) { striding.has(rise) } else { true }
-  } by {
-    stride_rises_meet_it(limits, rise)
-  }
-
-  prove every rise: Fraction {
-    meets_rise(limits, rise) == search.typed_rises(limits).has(rise)
-  }
-
-  proof {
-    if is_refused {
-      missed_on_one_side(rises, side, search.typed_rises(limits), comfortable.low)
-      if search.stride_rises(limits) is some(striding) {
-        missed_on_one_side(rises, side, striding, comfortable.low)
-      }
-    }
-  }
-
+  proof ranges_meet_limits(limits)
+  proof limits_are_missed_on_one_side(limits, rises, side)
   breaks_rise = rises.intersection(search.typed_rises(limits)).is_empty()
   breaks_stride =
     search.stride_rises(limits) is some(striding) and rises.intersection(striding).is_empty()

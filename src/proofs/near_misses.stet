@@ -13,9 +13,52 @@ proof fn stride_rises_meet_it(limits: Limits, rise: Fraction) {
 // Rises that miss a limit are on the same side of all that it allows as of any one such rise.
 proof fn missed_on_one_side(rises: Interval, side: Side, allowed: Interval, one: Fraction) {
   require not rises.is_empty(), allowed.has(one), is_beyond(rises, side, one)
-  claim if rises.intersection(allowed).is_empty() {
-    every good: Fraction {
-      if allowed.has(good) { is_beyond(rises, side, good) }
+  claim is_beyond_if_apart(rises, side, allowed)
+}
+
+proof fn ranges_meet_limits(limits: Limits) {
+  claim every rise: Fraction {
+    meets_rise(limits, rise) == search.typed_rises(limits).has(rise)
+  }
+
+  claim every rise: Fraction {
+    meets_stride(limits, rise)
+      == if search.stride_rises(limits) is some(striding) { striding.has(rise) } else { true }
+  } by {
+    stride_rises_meet_it(limits, rise)
+  }
+}
+
+// Whether these rises are all on this side of the comfortable ones.
+spec fn is_uncomfortable(limits: Limits, rises: Interval, side: Side) -> Bool {
+  comfortable = search.comfortable_rises(limits)
+  not rises.is_empty()
+    and not comfortable.is_empty()
+    and is_beyond(rises, side, comfortable.low)
+    and is_beyond(rises, side, comfortable.high)
+}
+
+proof fn limits_are_missed_on_one_side(limits: Limits, rises: Interval, side: Side) {
+  claim if is_uncomfortable(limits, rises, side) {
+    is_beyond_if_apart(rises, side, search.typed_rises(limits))
+      and if search.stride_rises(limits) is some(striding) {
+        is_beyond_if_apart(rises, side, striding)
+      } else {
+        true
+      }
+  }
+
+  if is_uncomfortable(limits, rises, side) {
+    spec one = search.comfortable_rises(limits).low
+    missed_on_one_side(rises, side, search.typed_rises(limits), one)
+    if search.stride_rises(limits) is some(striding) {
+      missed_on_one_side(rises, side, striding, one)
     }
+  }
+}
+
+spec fn is_beyond_if_apart(rises: Interval, side: Side, allowed: Interval) -> Bool {
+  not rises.intersection(allowed).is_empty() or every good: Fraction {
+    if allowed.has(good) { is_beyond(rises, side, good) }
   }
 }
