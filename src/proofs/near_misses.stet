@@ -50,6 +50,8 @@ proof fn limits_are_missed_on_one_side(limits: Limits, rises: Interval, side: Si
 
   if is_uncomfortable(limits, rises, side) {
     spec one = search.comfortable_rises(limits).low
+
+    // A comfortable rise meets both limits, so it shows which side each is on.
     missed_on_one_side(rises, side, search.typed_rises(limits), one)
     if search.stride_rises(limits) is some(striding) {
       missed_on_one_side(rises, side, striding, one)
