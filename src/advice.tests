@@ -108,6 +108,30 @@ test "a flight is lengthened, and each limit is widened" with scenarios {
     """)
 }
 
+test "limits that contradict each other are widened" with scenarios {
+  input = """
+    rise 150 to 190
+    going 230 to 300
+    stride 700 to 750
+    level Hall: height 0
+    flight Main: length 900
+    level Top: height 570
+    """
+  expect_advice(input, """
+    Any one of these would give a layout:
+
+    1. widen going by 20; steps 3
+      going 230 to 320
+
+    2. widen stride by 20; steps 3
+      stride 680 to 750
+    """)
+  with_tool(() => {
+    expect run_command("--remedies", input: input).stderr
+      .contains("no rise and going within your limits make up the stride")
+  })
+}
+
 test "the lowest rise isn't taken under a flight's finish" with scenarios {
   input = """
     rise 150 to 160

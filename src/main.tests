@@ -41,6 +41,146 @@ test "any layout can be marked out, whether or not it's listed" with scenarios {
   })
 }
 
+const tie = """
+  rise 150 to 190
+  going 230 to 300
+  level Hall: height 0
+  flight Lower: length 900
+  level Turn: height 170, pack 200
+  flight Upper: length 900
+  level Top: height 540
+  """
+
+test "of two layouts with one rise, the second has more steps lower down" with scenarios {
+  with_tool(() => {
+    write_file("tie.stair", tie)
+    expect run_command("tie.stair --list 1 --layout 2") == CommandResult {
+      stdout: """
+        2 workable layouts, in millimetres (~ means rounded)
+
+        Layout  Steps  Rise  Going  Thickest packing  Range of rise
+        1       1 + 2   180    265                10  only 180
+        and 1 more, which --list shows
+
+        Layout 2: 3 steps of exactly 180 mm, going 265, stride 625
+
+        Level  Height  Packing  Finish  Finished
+        Hall        0        0       0         0
+        Turn      170      190       0       360
+        Top       540        0       0       540
+
+        Flight  Steps  Length  Available
+        Lower       2     265        900
+        Upper       1       0        900
+
+        Marks, to the nearest 1 mm. Heights are from the baseline.
+
+        Flight  Step  Structure  Finished  Along
+        Lower      1        180       180      0
+                   2        360       360    265  Turn
+        Upper      3        540       540      0  Top
+
+        """,
+    }
+
+    expect run_command("--layout 3", input: tie) == refusal(2, "there's no layout 3: the last is 2")
+  })
+}
+
+test "the bottom floor is packed, and the going is left between two marks" with scenarios {
+  with_tool(() => {
+    input = """
+      rise 150 to 190
+      going 230 to 300
+      stride 622 to 623
+      marks 5
+      level Yard: height 0, pack 10
+      flight Main: length 900, finish 20
+      level Door: height 576
+      """
+    expect run_command("", input: input) == CommandResult {
+      stdout: """
+        1 workable layout, in millimetres (~ means rounded)
+
+        Layout  Steps  Rise  Going  Thickest packing  Range of rise
+        1       3       190    242                 6  ~188.667 to 190
+
+        Layout 1: 3 steps of exactly 190 mm, going 242, stride 622
+
+        Level  Height  Packing  Finish  Finished
+        Yard        0        6       0         6
+        Door      576        0       0       576
+
+        Flight  Steps  Length  Available
+        Main        3     484        900
+
+        Marks, to the nearest 5 mm. Heights are from the baseline.
+
+        Flight  Step  Structure  Finished  Along
+        Main       1        175       195      0
+                   2        365       385    240
+                   3        575       575    485  Door
+
+        """,
+    }
+  })
+}
+
+test "each flight that fails on its own gets its own reason" with scenarios {
+  with_tool(() => {
+    input = """
+      rise 150 to 190
+      going 230 to 300
+      stride 600 to 640
+      steps 2 to 9
+      level Hall: height 0, finish 50
+      flight A: length 500
+      level Sill: height 50
+      flight B: length 9000
+      level Turn: height 1850
+      flight C: length 259
+      level Top: height 2190.75
+      """
+    expect run_command("", input: input) == refusal(1, """
+      no layout works.
+
+      Flight 'A' has nothing to climb once the finishes are laid.
+      Flight 'B' needs 10 to 12 steps, but you allow 2 to 9 steps.
+      Flight 'C' needs a length of 260 for 2 steps, but has 259.
+      Try --remedies.
+      """)
+  })
+}
+
+test "flights that share a rise can disagree about their landing" with scenarios {
+  with_tool(() => {
+    input = """
+      rise 150 to 190
+      going 230 to 300
+      level Hall: height 0
+      flight A: length 900
+      level Step: height 175
+      flight B: length 900
+      level Turn: height 700, pack 20
+      flight C: length 900
+      level Top: height 1240
+      """
+    expect run_command("", input: input) == refusal(1, """
+      no layout works: flights 'A', 'B' and 'C' disagree.
+
+      On its own, each could have:
+
+      Flight  Steps  Range of rise
+      A           1  only 175
+      B           3  175 to ~181.667
+      C           3  ~173.333 to 180
+
+      Where their rises match, they need different packing on a landing that they share.
+      Try --remedies.
+      """)
+  })
+}
+
 test "a stair that can't be built exits with 1, and names the flights" with scenarios {
   with_tool(() => {
     expect run_command("", input: tower) == CommandResult { exit_code: 1, stderr: tower_output }
@@ -81,6 +221,22 @@ test "bad input exits with 2" with scenarios {
 
     write_file("binary", [u8(0xff)])
     expect run_command("binary") == refusal(2, "the input isn't UTF-8 text")
+  })
+}
+
+test "a slip in a number is reported before marks that are too coarse" with scenarios {
+  with_tool(() => {
+    input = """
+      units in
+      marks 16
+      rise 6 to 7 3/4
+      going 10 to 12
+      level Path: height 0
+      flight Main: length 60
+      level Deck: height 291/4
+      """
+    expect run_command("", input: input)
+      == refusal(2, "line 7: height '291/4' isn't a number such as 180, 12.5 or 7 1/4")
   })
 }
 

@@ -301,6 +301,19 @@ test "a rise that would round to a limit is given in decimals, with the rest" wi
   })
 }
 
+test "so is one that would round to an end that's worked out from the stride" with scenarios {
+  with_tool(() => {
+    input = one_flight("rise 170 to 195; going 230 to 240; stride 580 to 610.5", "1000", "571")
+    expect reason_for(input) == """
+      no layout works.
+
+      Flight 'Main' has no whole count of steps with a rise of 170 to 190.25, which is all that your stride and going leave.
+        3 steps: only ~190.333, too high for the stride
+        4 steps: only 142.75, too low for the rise and the stride
+      """
+  })
+}
+
 test "the ends of a range in a failure don't look the same" with scenarios {
   with_tool(() => {
     expect reason_for(one_flight("rise 180 to 190; going 230 to 300", "1000", "600, pack 1"))
