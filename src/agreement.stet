@@ -3,6 +3,7 @@
 part proofs/agreement, proofs/groups
 
 import ./fraction { Fraction }
+import ./rise_ranges { has_room, is_comfortable_rise, joins }
 import ./rules { is_within }
 import ./search
 import ./stairs { Flight, Limits, Stair, is_section }

@@ -45,8 +45,8 @@ pub spec fn fits(stair: Stair, count: Int, rise: Fraction, length: Int) -> Bool 
 
 pub spec fn climbs(stair: Stair, flight: Int, count: Int, rise: Fraction) -> Bool {
   0 <= flight < stair.flights.size
-    and search.is_comfortable(stair.limits, rise)
-    and search.joins(stair.levels[flight], stair.levels[flight + 1], count, rise)
+    and is_comfortable_rise(stair.limits, rise)
+    and joins(stair.levels[flight], stair.levels[flight + 1], count, rise)
 }
 
 pub spec fn can_climb(stair: Stair, flight: Int, count: Int) -> Bool {
@@ -56,7 +56,7 @@ pub spec fn can_climb(stair: Stair, flight: Int, count: Int) -> Bool {
 // This many comfortable steps don't reach the head of the flight, however it's packed.
 pub spec fn falls_short(stair: Stair, flight: Int, count: Int) -> Bool {
   0 <= flight < stair.flights.size and every rise: Fraction {
-    if search.is_comfortable(stair.limits, rise) {
+    if is_comfortable_rise(stair.limits, rise) {
       count * rise.numerator < least_climb(stair, flight) * rise.denominator
     }
   }
@@ -64,7 +64,7 @@ pub spec fn falls_short(stair: Stair, flight: Int, count: Int) -> Bool {
 
 pub spec fn overshoots(stair: Stair, flight: Int, count: Int) -> Bool {
   0 <= flight < stair.flights.size and every rise: Fraction {
-    if search.is_comfortable(stair.limits, rise) {
+    if is_comfortable_rise(stair.limits, rise) {
       count * rise.numerator > greatest_climb(stair, flight) * rise.denominator
     }
   }

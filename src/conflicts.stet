@@ -4,6 +4,7 @@ part conflict_terms, proofs/conflicts
 import ./agreement { can_build, can_build_at }
 import ./fraction { Fraction, Interval, Positive, covers }
 import ./layouts
+import ./rise_ranges { comfortable_rises, is_comfortable_rise, joins, rises_between }
 import ./search
 import ./stairs { Stair }
 
@@ -24,8 +25,7 @@ pub fn diagnose(stair: Stair) -> Conflict {
   proved require not can_build(stair, range_list(0, stair.flights.size))
 
   // The limits are blamed just when no rise is comfortable.
-  claim (result is :limits)
-    == every rise: Fraction { not search.is_comfortable(stair.limits, rise) }
+  claim (result is :limits) == every rise: Fraction { not is_comfortable_rise(stair.limits, rise) }
 
   // The misfits are just the flights that fail on their own, each with a reason that's true.
   claim if result is :misfits(misfits) {
@@ -45,7 +45,7 @@ pub fn diagnose(stair: Stair) -> Conflict {
       and every spared in named { can_build(stair, named.filter(flight => flight != spared)) }
   }
 
-  if search.comfortable_rises(stair.limits).is_empty() { return :limits }
+  if comfortable_rises(stair.limits).is_empty() { return :limits }
 
   flights = List.filled_by(stair.flights.size, flight => flight)
   var misfits = List<Misfit>()
@@ -158,7 +158,7 @@ fn possible_rises(stair: Stair) -> List<Interval> {
 fn reason_for(stair: Stair, flight: Size) -> Reason {
   proved require flight < stair.flights.size
     and not can_build(stair, [flight])
-    and any rise: Fraction { search.is_comfortable(stair.limits, rise) }
+    and any rise: Fraction { is_comfortable_rise(stair.limits, rise) }
   claim is_true_reason(stair, flight, result)
 
   foot = stair.levels[flight]
@@ -181,7 +181,7 @@ fn reason_for(stair: Stair, flight: Size) -> Reason {
 fn comfortable_counts(stair: Stair, flight: Size) -> (Positive, Size) {
   proved require flight < stair.flights.size
     and stair.levels[flight + 1].highest() > stair.levels[flight].lowest()
-    and any rise: Fraction { search.is_comfortable(stair.limits, rise) }
+    and any rise: Fraction { is_comfortable_rise(stair.limits, rise) }
   claim every count: Positive {
     (result.0 <= count <= result.1) == can_climb(stair, flight, count)
   }
@@ -196,7 +196,7 @@ fn comfortable_counts(stair: Stair, flight: Size) -> (Positive, Size) {
 
   foot = stair.levels[flight]
   head = stair.levels[flight + 1]
-  Interval { low, high } = search.comfortable_rises(stair.limits)
+  Interval { low, high } = comfortable_rises(stair.limits)
   fewest = max(((head.lowest() - foot.highest()) * high.denominator).ceil_div(high.numerator), 1)
   most = (head.highest() - foot.lowest()) * low.denominator / low.numerator
   prove every count: Positive {
@@ -225,8 +225,8 @@ fn least_length(stair: Stair, flight: Size, steps: Positive) -> Int {
     }
   }
 
-  between = search.rises_between(stair.levels[flight], stair.levels[flight + 1], steps)
-  rises = search.comfortable_rises(stair.limits).intersection(between)
+  between = rises_between(stair.levels[flight], stair.levels[flight + 1], steps)
+  rises = comfortable_rises(stair.limits).intersection(between)
   highest = rises.high
   prove climbs(stair, flight, steps, highest)
   (shortest_going, _) = layouts.comfortable_goings(stair.limits, highest)

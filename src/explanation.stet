@@ -4,6 +4,7 @@ import ./conflicts { Conflict, Misfit }
 import ./fraction { Fraction, Interval, Positive }
 import ./lengths
 import ./near_misses { Broken }
+import ./rise_ranges { comfortable_rises, typed_rises }
 import ./rounding { Precision }
 import ./search
 import ./stairs { Stair }
@@ -31,7 +32,7 @@ fn precision_for(stair: Stair, ranges: [Interval], asked: Precision) -> Precisio
 fn ranges_shown(stair: Stair, misfit: Misfit) -> List<Interval> {
   :between_counts(too_many) = misfit.reason else return []
   near_misses.find(stair, misfit.flight, too_many).map(miss => miss.rises)
-    + [search.comfortable_rises(stair.limits)]
+    + [comfortable_rises(stair.limits)]
 }
 
 fn explain_misfit(stair: Stair, misfit: Misfit, precision: Precision) -> Text {
@@ -55,8 +56,8 @@ fn explain_misfit(stair: Stair, misfit: Misfit, precision: Precision) -> Text {
 }
 
 fn explain_no_count(stair: Stair, flight: Size, too_many: Positive, precision: Precision) -> Text {
-  typed = search.typed_rises(stair.limits)
-  comfortable = search.comfortable_rises(stair.limits)
+  typed = typed_rises(stair.limits)
+  comfortable = comfortable_rises(stair.limits)
   is_narrowed = not (comfortable.has(typed.low) and comfortable.has(typed.high))
   allowed = lengths.show_range(comfortable, end => show_limit(stair, end, precision))
   var text = "has no whole count of steps with a rise of {allowed}"

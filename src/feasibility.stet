@@ -8,6 +8,7 @@ part lookahead, proofs/feasibility, proofs/lookahead
 
 import ./agreement { Attempt, can_build_whole, start_for }
 import ./fraction { Fraction, Interval, covers }
+import ./rise_ranges { comfortable_rises, has_room, is_comfortable_rise, rises_with_room }
 import ./search { Plan }
 import ./stairs { Level, Stair }
 
@@ -64,7 +65,7 @@ fn summits(stair: Stair, datum: Int) -> List<Foothold> {
     summits_decide(stair, datum, result, rise)
   }
 
-  rises = search.comfortable_rises(stair.limits)
+  rises = comfortable_rises(stair.limits)
   if rises.is_empty() { return [] }
 
   var reached = footholds_on(stair.levels[0], datum, rises)
@@ -122,7 +123,7 @@ fn climb(stair: Stair, datum: Int, flight: Size, foot: Foothold) -> List<Foothol
     }
 
     // More steps would need more room still.
-    rises = search.rises_with_room(limits, stair.flights[flight], count, foot.rises) else break
+    rises = rises_with_room(limits, stair.flights[flight], count, foot.rises) else break
     if foothold_at(head, datum, foot.steps + count, rises) is some(next) { found.push(next) }
   }
 

@@ -3,6 +3,7 @@ part proofs/layouts
 
 import ./agreement
 import ./fraction { Fraction, Positive }
+import ./rise_ranges { has_room, joins }
 import ./rules
 import ./search { Plan }
 import ./stairs { Flight, Limits, Stair }

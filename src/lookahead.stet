@@ -72,7 +72,7 @@ fn descend(stair: Stair, datum: Int, flight: Size, head: Foothold) -> List<Footh
         == (head.steps - spot.steps < count and leads_from(stair, datum, flight, head, spot))
     }
 
-    rises = search.rises_with_room(limits, stair.flights[flight], count, head.rises) else break
+    rises = rises_with_room(limits, stair.flights[flight], count, head.rises) else break
     if foothold_at(foot, datum, head.steps - count, rises) is some(next) { found.push(next) }
   }
 

@@ -4,8 +4,8 @@ part proofs/near_misses
 import ./agreement
 import ./conflicts { falls_short, overshoots }
 import ./fraction { Fraction, Interval, Positive }
+import ./rise_ranges { comfortable_rises, joins, rises_between, stride_rises, typed_rises }
 import ./rules { is_within }
-import ./search
 import ./stairs { Limits, Stair }
 
 pub type Side = high | low
@@ -16,13 +16,13 @@ pub data NearMiss { count: Positive, rises: Interval, side: Side, broken: Broken
 
 // `too_many` is the first count whose steps are too low.
 pub fn find(stair: Stair, flight: Size, too_many: Positive) -> List<NearMiss> {
-  require flight < stair.flights.size, not search.comfortable_rises(stair.limits).is_empty()
+  require flight < stair.flights.size, not comfortable_rises(stair.limits).is_empty()
 
   // Each has the rises at which its steps climb the flight.
   claim every miss in result {
     every rise: Fraction {
       miss.rises.has(rise)
-        == search.joins(stair.levels[flight], stair.levels[flight + 1], miss.count, rise)
+        == joins(stair.levels[flight], stair.levels[flight + 1], miss.count, rise)
     }
   }
 
@@ -35,7 +35,7 @@ pub fn find(stair: Stair, flight: Size, too_many: Positive) -> List<NearMiss> {
 }
 
 fn near_miss(stair: Stair, flight: Size, count: Positive, side: Side) -> NearMiss {
-  require flight < stair.flights.size, not search.comfortable_rises(stair.limits).is_empty()
+  require flight < stair.flights.size, not comfortable_rises(stair.limits).is_empty()
   spec is_refused = if side is :high {
     falls_short(stair, flight, count)
   } else {
@@ -44,7 +44,7 @@ fn near_miss(stair: Stair, flight: Size, count: Positive, side: Side) -> NearMis
 
   claim if is_refused { is_true_blame(stair.limits, result) }
 
-  rises = search.rises_between(stair.levels[flight], stair.levels[flight + 1], count)
+  rises = rises_between(stair.levels[flight], stair.levels[flight + 1], count)
   blame(stair.limits, count, rises, side)
 }
 
@@ -53,9 +53,8 @@ fn blame(limits: Limits, count: Positive, rises: Interval, side: Side) -> NearMi
 
   proof ranges_meet_limits(limits)
   proof limits_are_missed_on_one_side(limits, rises, side)
-  breaks_rise = rises.intersection(search.typed_rises(limits)).is_empty()
-  breaks_stride =
-    search.stride_rises(limits) is some(striding) and rises.intersection(striding).is_empty()
+  breaks_rise = rises.intersection(typed_rises(limits)).is_empty()
+  breaks_stride = stride_rises(limits) is some(striding) and rises.intersection(striding).is_empty()
   broken: Broken = if not breaks_stride { :rise } else if breaks_rise { :both } else { :stride }
   NearMiss { count, rises, side, broken }
 }

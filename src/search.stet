@@ -10,8 +10,11 @@ part search_terms, proofs/search
 
 import ./feasibility { Lookahead }
 import ./fraction { Fraction, Interval, Positive, covers }
+import ./rise_ranges {
+  comfortable_rises, has_room, is_comfortable_rise, joins, rises_between, rises_with_room,
+}
 import ./rules
-import ./stairs { Flight, Level, Limits, Stair }
+import ./stairs { Level, Stair }
 
 const few_plans = 100
 
@@ -183,51 +186,4 @@ fn add_flight(stair: Stair, plan: Plan, count: Positive) -> Plan? {
 
   if rises.is_empty() { return none }
   Plan { steps_to: plan.steps_to + [total], rises }
-}
-
-// The step heights within the limits, for which some going within the limits gives a good stride.
-pub fn comfortable_rises(limits: Limits) -> Interval {
-  claim every rise: Fraction { result.has(rise) == is_comfortable(limits, rise) }
-
-  rises = typed_rises(limits)
-  rises.intersection(stride_rises(limits) else return rises)
-}
-
-pub fn typed_rises(limits: Limits) -> Interval {
-  Interval.dividing(limits.rise.least, limits.rise.most, 1)
-}
-
-// The step heights for which some going within the limits makes up the stride, if there is one.
-pub fn stride_rises(limits: Limits) -> Interval? {
-  stride = try limits.stride
-  Interval.dividing(stride.least - limits.going.most, stride.most - limits.going.least, 2)
-}
-
-// The step heights at which `count` steps join two levels, with some packing of each.
-pub fn rises_between(lower: Level, upper: Level, count: Positive) -> Interval {
-  claim every rise: Fraction { result.has(rise) == joins(lower, upper, count, rise) }
-
-  Interval.dividing(upper.lowest() - lower.highest(), upper.highest() - lower.lowest(), count)
-}
-
-// Narrows `rises` to those at which the flight fits its space, since a lower step needs a longer
-// going to make up the stride. Returns none if even the shortest going is too long.
-pub fn rises_with_room(
-  limits: Limits,
-  flight: Flight,
-  count: Positive,
-  rises: Interval,
-) -> Interval? {
-  claim every rise: Fraction {
-    (result is some(narrowed) and narrowed.has(rise))
-      == (rises.has(rise) and has_room(limits, flight, count, rise))
-  }
-
-  goings = count - 1
-  if goings * limits.going.least > flight.length { return none }
-  stride = limits.stride else return rises
-  if goings == 0 { return rises }
-
-  lowest = Fraction(goings * stride.least - flight.length, 2 * goings)
-  rises.intersection(Interval { low: lowest, high: rises.high })
 }

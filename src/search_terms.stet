@@ -6,7 +6,7 @@ pub spec fn suits(stair: Stair, steps_to: [Int], rise: Fraction) -> Bool {
   opaque
   1 <= steps_to.size <= stair.levels.size
     and steps_to[0] == 0
-    and is_comfortable(stair.limits, rise)
+    and is_comfortable_rise(stair.limits, rise)
     and every upper in 1..steps_to.size {
       has_room(stair.limits, stair.flights[upper - 1], steps_to[upper] - steps_to[upper - 1], rise)
         and stair.limits.steps.least
@@ -28,33 +28,6 @@ pub spec fn is_possible(stair: Stair, rise: Fraction) -> Bool {
   any steps_to: List<Int> {
     steps_to.size == stair.levels.size and suits(stair, steps_to, rise)
   }
-}
-
-pub spec fn is_comfortable(limits: Limits, rise: Fraction) -> Bool {
-  scale = rise.denominator
-  limits.rise.least * scale <= rise.numerator <= limits.rise.most * scale
-    and if limits.stride is some(stride) {
-      2 * rise.numerator + limits.going.most * scale >= stride.least * scale
-        and 2 * rise.numerator + limits.going.least * scale <= stride.most * scale
-    } else {
-      true
-    }
-}
-
-pub spec fn has_room(limits: Limits, flight: Flight, count: Int, rise: Fraction) -> Bool {
-  (count - 1) * limits.going.least <= flight.length
-    and if limits.stride is some(stride) {
-      (count - 1) * (stride.least * rise.denominator - 2 * rise.numerator)
-        <= flight.length * rise.denominator
-    } else {
-      true
-    }
-}
-
-pub spec fn joins(lower: Level, upper: Level, count: Int, rise: Fraction) -> Bool {
-  count > 0
-    and (upper.lowest() - lower.highest()) * rise.denominator <= count * rise.numerator
-    and count * rise.numerator <= (upper.highest() - lower.lowest()) * rise.denominator
 }
 
 // The plan's range isn't empty, and holds just the step heights that suit its counts.

@@ -50,7 +50,7 @@ pub spec fn position_of_max(values: [Int]) -> Int {
 }
 
 pub proof fn shortest_going_serves(limits: Limits, flight: Flight, count: Int, rise: Fraction) {
-  require search.is_comfortable(limits, rise), search.has_room(limits, flight, count, rise)
+  require is_comfortable_rise(limits, rise), has_room(limits, flight, count, rise)
   claim is_comfortable(limits, rise, shortest_going(limits, rise))
   claim (count - 1) * shortest_going(limits, rise) <= flight.length * rise.denominator
 }
@@ -101,12 +101,7 @@ pub proof fn starts_are_near(
   spec lower = min(level, other)
   spec upper = max(level, other)
   prove lower == upper
-    or search.joins(
-      stair.levels[lower],
-      stair.levels[upper],
-      steps_to[upper] - steps_to[lower],
-      rise,
-    )
+    or joins(stair.levels[lower], stair.levels[upper], steps_to[upper] - steps_to[lower], rise)
 }
 
 pub proof fn built_flights_add_up(
@@ -142,7 +137,7 @@ proof fn built_flights_join(
   require attempt.steps_to.size == stair.levels.size, attempt.packing.size == stair.levels.size
 
   spec count = attempt.steps_to[upper] - attempt.steps_to[lower]
-  claim search.joins(stair.levels[lower], stair.levels[upper], count, rise)
+  claim joins(stair.levels[lower], stair.levels[upper], count, rise)
   claim count <= Int.max_value()
 
   prove builds(stair, lower, rise, attempt) and builds(stair, upper - 1, rise, attempt)
@@ -158,7 +153,7 @@ pub proof fn fitting_going_has_room(
 ) {
   require count >= 1, is_comfortable(limits, rise, going)
   require (count - 1) * going <= flight.length * rise.denominator
-  claim search.has_room(limits, flight, count, rise) and search.is_comfortable(limits, rise)
+  claim has_room(limits, flight, count, rise) and is_comfortable_rise(limits, rise)
 }
 
 proof fn built_steps_suit(stair: Stair, rise: Fraction, attempt: Attempt) {
@@ -168,24 +163,14 @@ proof fn built_steps_suit(stair: Stair, rise: Fraction, attempt: Attempt) {
   spec steps_to = attempt.steps_to.map(steps => steps - attempt.steps_to[0])
   prove every upper in 1..steps_to.size {
     every lower in 0..upper {
-      search.joins(
-        stair.levels[lower],
-        stair.levels[upper],
-        steps_to[upper] - steps_to[lower],
-        rise,
-      )
+      joins(stair.levels[lower], stair.levels[upper], steps_to[upper] - steps_to[lower], rise)
     }
   } by {
     built_flights_join(stair, rise, attempt, lower, upper)
   }
 
   prove every upper in 1..steps_to.size {
-    search.has_room(
-      stair.limits,
-      stair.flights[upper - 1],
-      steps_to[upper] - steps_to[upper - 1],
-      rise,
-    )
+    has_room(stair.limits, stair.flights[upper - 1], steps_to[upper] - steps_to[upper - 1], rise)
       and stair.limits.steps.least
         <= steps_to[upper] - steps_to[upper - 1]
         <= stair.limits.steps.most

@@ -64,7 +64,7 @@ proof fn it_takes_two(stair: Stair, suspects: [Int]) {
 proof fn ends_decide_the_count(stair: Stair, flight: Size, comfortable: Interval, count: Positive) {
   require flight < stair.flights.size, comfortable.has(comfortable.low)
   require every rise: Fraction {
-    comfortable.has(rise) == search.is_comfortable(stair.limits, rise)
+    comfortable.has(rise) == is_comfortable_rise(stair.limits, rise)
   }
 
   spec low = comfortable.low

@@ -21,7 +21,7 @@ spec fn is_on(level: Level, datum: Int, spot: Spot) -> Bool {
 spec fn can_take(stair: Stair, flight: Int, count: Int, rise: Fraction) -> Bool {
   0 <= flight < stair.flights.size
     and stair.limits.steps.least <= count <= stair.limits.steps.most
-    and search.has_room(stair.limits, stair.flights[flight], count, rise)
+    and has_room(stair.limits, stair.flights[flight], count, rise)
 }
 
 spec fn leads_to(stair: Stair, datum: Int, flight: Int, foot: Foothold, spot: Spot) -> Bool {
@@ -41,7 +41,7 @@ spec fn spot_at(route: Route, level: Int) -> Spot {
 spec fn is_route(stair: Stair, datum: Int, top: Int, route: Route) -> Bool {
   0 <= top < stair.levels.size
     and top < route.steps.size
-    and search.is_comfortable(stair.limits, route.rise)
+    and is_comfortable_rise(stair.limits, route.rise)
     and (every level in 0..top + 1 { is_on(stair.levels[level], datum, spot_at(route, level)) })
     and every flight in 0..top {
       can_take(stair, flight, route.steps[flight + 1] - route.steps[flight], route.rise)
@@ -102,7 +102,7 @@ proof fn route_reaches(stair: Stair, datum: Int, level: Int, route: Route) {
 proof fn bottom_is_reached(stair: Stair, datum: Int, footholds: [Foothold]) {
   require every spot: Spot {
     holds(footholds, spot)
-      == (search.is_comfortable(stair.limits, spot.rise) and is_on(stair.levels[0], datum, spot))
+      == (is_comfortable_rise(stair.limits, spot.rise) and is_on(stair.levels[0], datum, spot))
   }
 
   claim are_all_footholds(stair, datum, 0, footholds)

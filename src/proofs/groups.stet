@@ -149,8 +149,8 @@ proof fn splice(
 
 // A flight can be built on its own if some count of steps passes the search's tests for it.
 pub proof fn one_flight_builds(stair: Stair, flight: Int, count: Int, rise: Fraction) {
-  require 0 <= flight < stair.flights.size, search.is_comfortable(stair.limits, rise)
-  require search.joins(stair.levels[flight], stair.levels[flight + 1], count, rise)
+  require 0 <= flight < stair.flights.size, is_comfortable_rise(stair.limits, rise)
+  require joins(stair.levels[flight], stair.levels[flight + 1], count, rise)
   require is_within(stair.limits.steps, count, 1)
   require (count - 1) * shortest_going(stair.limits, rise)
     <= stair.flights[flight].length * rise.denominator

@@ -9,24 +9,14 @@ proof fn workable_layouts_suit(stair: Stair, layout: Layout) {
   spec rise = layout.in_ticks(layout.rise)
   prove every upper in 1..steps_to.size {
     every lower in 0..upper {
-      search.joins(
-        stair.levels[lower],
-        stair.levels[upper],
-        steps_to[upper] - steps_to[lower],
-        rise,
-      )
+      joins(stair.levels[lower], stair.levels[upper], steps_to[upper] - steps_to[lower], rise)
     }
   } by {
     flights_add_up(stair, layout, lower, upper)
   }
 
   prove every upper in 1..steps_to.size {
-    search.has_room(
-      stair.limits,
-      stair.flights[upper - 1],
-      steps_to[upper] - steps_to[upper - 1],
-      rise,
-    )
+    has_room(stair.limits, stair.flights[upper - 1], steps_to[upper] - steps_to[upper - 1], rise)
   } by {
     fitting_goings_have_room(
       stair.limits,
@@ -54,7 +44,7 @@ pub proof fn flights_add_up(stair: Stair, layout: Layout, lower: Int, upper: Int
 proof fn fitting_goings_have_room(limits: Limits, flight: Flight, count: Int, layout: Layout) {
   require count >= 1, rules.is_comfortable(limits, layout)
   require (count - 1) * layout.going <= flight.length * layout.scale
-  claim search.has_room(limits, flight, count, layout.in_ticks(layout.rise))
+  claim has_room(limits, flight, count, layout.in_ticks(layout.rise))
 }
 
 // Whether the lowest `flight_count` flights have room for this going.

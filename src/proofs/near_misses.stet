@@ -3,9 +3,9 @@ part of near_misses
 
 proof fn stride_rises_meet_it(limits: Limits, rise: Fraction) {
   claim meets_stride(limits, rise)
-    == if search.stride_rises(limits) is some(striding) { striding.has(rise) } else { true }
+    == if stride_rises(limits) is some(striding) { striding.has(rise) } else { true }
 
-  if search.stride_rises(limits) is some(striding) and striding.has(rise) {
+  if stride_rises(limits) is some(striding) and striding.has(rise) {
     prove makes_up_stride(limits, rise, Going { parts: agreement.shortest_going(limits, rise) })
   }
 }
@@ -17,13 +17,11 @@ proof fn missed_on_one_side(rises: Interval, side: Side, allowed: Interval, one:
 }
 
 proof fn ranges_meet_limits(limits: Limits) {
-  claim every rise: Fraction {
-    meets_rise(limits, rise) == search.typed_rises(limits).has(rise)
-  }
+  claim every rise: Fraction { meets_rise(limits, rise) == typed_rises(limits).has(rise) }
 
   claim every rise: Fraction {
     meets_stride(limits, rise)
-      == if search.stride_rises(limits) is some(striding) { striding.has(rise) } else { true }
+      == if stride_rises(limits) is some(striding) { striding.has(rise) } else { true }
   } by {
     stride_rises_meet_it(limits, rise)
   }
@@ -31,7 +29,7 @@ proof fn ranges_meet_limits(limits: Limits) {
 
 // Whether these rises are all on this side of the comfortable ones.
 spec fn is_uncomfortable(limits: Limits, rises: Interval, side: Side) -> Bool {
-  comfortable = search.comfortable_rises(limits)
+  comfortable = comfortable_rises(limits)
   not rises.is_empty()
     and not comfortable.is_empty()
     and is_beyond(rises, side, comfortable.low)
@@ -40,8 +38,8 @@ spec fn is_uncomfortable(limits: Limits, rises: Interval, side: Side) -> Bool {
 
 proof fn limits_are_missed_on_one_side(limits: Limits, rises: Interval, side: Side) {
   claim if is_uncomfortable(limits, rises, side) {
-    is_beyond_if_apart(rises, side, search.typed_rises(limits))
-      and if search.stride_rises(limits) is some(striding) {
+    is_beyond_if_apart(rises, side, typed_rises(limits))
+      and if stride_rises(limits) is some(striding) {
         is_beyond_if_apart(rises, side, striding)
       } else {
         true
@@ -49,13 +47,11 @@ proof fn limits_are_missed_on_one_side(limits: Limits, rises: Interval, side: Si
   }
 
   if is_uncomfortable(limits, rises, side) {
-    spec one = search.comfortable_rises(limits).low
+    spec one = comfortable_rises(limits).low
 
     // A comfortable rise meets both limits, so it shows which side each is on.
-    missed_on_one_side(rises, side, search.typed_rises(limits), one)
-    if search.stride_rises(limits) is some(striding) {
-      missed_on_one_side(rises, side, striding, one)
-    }
+    missed_on_one_side(rises, side, typed_rises(limits), one)
+    if stride_rises(limits) is some(striding) { missed_on_one_side(rises, side, striding, one) }
   }
 }
 
