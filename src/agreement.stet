@@ -4,9 +4,8 @@ part proofs/agreement, proofs/groups
 
 import ./fraction { Fraction }
 import ./rise_ranges { has_room, is_comfortable_rise, joins }
-import ./rules { is_within }
-import ./search
-import ./stairs { Flight, Limits, Stair, is_section }
+import ./stairs { Flight, Limits, Stair, is_section, is_within }
+import ./step_plans { is_possible, suits }
 
 // Whether one step height could serve these flights, if the rest weren't there.
 pub spec fn can_build(stair: Stair, flights: [Int]) -> Bool {

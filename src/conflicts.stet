@@ -7,6 +7,7 @@ import ./layouts
 import ./rise_ranges { comfortable_rises, is_comfortable_rise, joins, rises_between }
 import ./search
 import ./stairs { Stair }
+import ./step_plans { is_possible }
 
 pub type Conflict =
   | limits                   // No rise and going make up the stride, whatever the stair.
@@ -108,7 +109,7 @@ fn agree(stair: Stair, flights: [Int]) -> Bool {
     section = stair.section(flights[start], flight)
     prove every rise: Fraction {
       can_build_at(stair, flights[..index + 1], rise)
-        == (can_build_at(stair, flights[..start], rise) and search.is_possible(section, rise))
+        == (can_build_at(stair, flights[..start], rise) and is_possible(section, rise))
     } by {
       one_more_run(stair, flights, start, index + 1, section, rise)
     }
@@ -130,7 +131,7 @@ pub fn agree_apart(stair: Stair, flights: [Int]) -> Bool {
   sections = flights.map(flight => stair.section(flight, flight))
   prove every rise: Fraction {
     every index, flight in flights {
-      search.is_possible(sections[index], rise) == can_build_at(stair, [flight], rise)
+      is_possible(sections[index], rise) == can_build_at(stair, [flight], rise)
     }
   } by {
     agreement.section_decides(stair, sections[index], flight, flight, rise)
@@ -148,7 +149,7 @@ fn share_a_rise(sections: [Stair]) -> Bool {
 }
 
 fn possible_rises(stair: Stair) -> List<Interval> {
-  claim every rise: Fraction { covers(result, rise) == search.is_possible(stair, rise) }
+  claim every rise: Fraction { covers(result, rise) == is_possible(stair, rise) }
   claim fraction.are_apart(result)
 
   fraction.merge(search.possible_rises(stair))

@@ -9,8 +9,8 @@ part lookahead, proofs/feasibility, proofs/lookahead
 import ./agreement { Attempt, can_build_whole, start_for }
 import ./fraction { Fraction, Interval, covers }
 import ./rise_ranges { comfortable_rises, has_room, is_comfortable_rise, rises_with_room }
-import ./search { Plan }
 import ./stairs { Level, Stair }
+import ./step_plans { Plan, is_possible, leads_to_top, suits_whole }
 
 // A level can be reached `steps` above the datum, or below it if that's negative, at these rises.
 data Foothold { steps: Int, rises: Interval } where not rises.is_empty()
@@ -31,7 +31,7 @@ fn has_layout_through(stair: Stair, datum: Int) -> Bool {
 
 // The step heights at which the stair has a layout. The ranges may overlap.
 pub fn possible_rises(stair: Stair) -> List<Interval> {
-  claim every rise: Fraction { covers(result, rise) == search.is_possible(stair, rise) }
+  claim every rise: Fraction { covers(result, rise) == is_possible(stair, rise) }
 
   datums(stair).flat_map(datum => summits(stair, datum)).map(summit => summit.rises)
 }
@@ -45,7 +45,7 @@ fn datums(stair: Stair) -> List<Int> {
 
   prove every steps_to: List<Int> {
     every rise: Fraction {
-      if search.suits_whole(stair, steps_to, rise) { is_placed_unpacked(stair, steps_to, rise) }
+      if suits_whole(stair, steps_to, rise) { is_placed_unpacked(stair, steps_to, rise) }
     }
   } by {
     some_level_is_unpacked(stair, steps_to, rise)

@@ -3,6 +3,7 @@ import ./drawn
 import ./full_model
 import ./model
 import ./samples { roomy_stair }
+import ./search
 
 fn all_flights(stair: Stair) -> List<Int> { List.filled_by(stair.flights.size, flight => flight) }
 

@@ -5,8 +5,9 @@ import ./agreement
 import ./fraction { Fraction, Positive }
 import ./rise_ranges { has_room, joins }
 import ./rules
-import ./search { Plan }
+import ./search
 import ./stairs { Flight, Limits, Stair }
+import ./step_plans { Plan, is_exact, suits }
 
 // A step height is seldom a whole number of ticks. So that nothing is rounded, the lengths here are
 // counted in parts, of which `scale` make a tick.
@@ -29,7 +30,7 @@ pub fn Layout.finished_height(self, stair: Stair, level: Size) -> Int {
 pub fn solve(stair: Stair) -> List<Layout> {
   // Nothing outside the builder's limits is offered.
   claim every layout in result {
-    rules.is_workable(stair, layout) and search.is_exact(stair, layout.plan)
+    rules.is_workable(stair, layout) and is_exact(stair, layout.plan)
   }
 
   // However else the stair could be built, those counts are offered, with that rise in their range.
@@ -75,8 +76,7 @@ fn distance_from_middle(limits: Limits, rise: Fraction) -> Fraction {
 
 // Any rise in the plan's range will do.
 fn lay_out(stair: Stair, plan: Plan, rise: Fraction) -> Layout {
-  proved require plan.steps_to.size == stair.levels.size
-    and search.suits(stair, plan.steps_to, rise)
+  proved require plan.steps_to.size == stair.levels.size and suits(stair, plan.steps_to, rise)
   claim result.plan == plan and result.in_ticks(result.rise) == rise
   claim rules.is_workable(stair, result)
 
@@ -110,7 +110,7 @@ fn choose_packing(stair: Stair, plan: Plan, rise: Fraction) -> List<Int> {
       == stair.levels[i + 1].lowest() * rise.denominator + result[i + 1]
   }
 
-  claim if search.suits(stair, plan.steps_to, rise) {
+  claim if suits(stair, plan.steps_to, rise) {
     every i, level in stair.levels { 0 <= result[i] <= level.max_packing * rise.denominator }
   }
 
@@ -127,8 +127,7 @@ fn choose_packing(stair: Stair, plan: Plan, rise: Fraction) -> List<Int> {
 // Aims for the middle of the comfortable goings, or less if a flight is short of space. It rounds
 // down to a whole graduation where the limits allow, since that's easier to set out.
 fn choose_going(stair: Stair, plan: Plan, rise: Fraction) -> Int {
-  proved require plan.steps_to.size == stair.levels.size
-    and search.suits(stair, plan.steps_to, rise)
+  proved require plan.steps_to.size == stair.levels.size and suits(stair, plan.steps_to, rise)
   claim agreement.is_comfortable(stair.limits, rise, result)
   claim fits(stair, plan, stair.flights.size, result, rise.denominator)
 

@@ -81,7 +81,7 @@ fn descend(stair: Stair, datum: Int, flight: Size, head: Foothold) -> List<Footh
 
 pub fn Lookahead.can_finish(self, stair: Stair, plan: Plan) -> Bool {
   proved require is_lookahead(stair, self) and 1 <= plan.steps_to.size < stair.levels.size
-  claim if search.leads_to_top(stair, plan) { result }
+  claim if leads_to_top(stair, plan) { result }
 
   @charts.any(chart => is_on_chart(stair, chart, plan))
 }

@@ -5,8 +5,7 @@ import ./agreement
 import ./conflicts { falls_short, overshoots }
 import ./fraction { Fraction, Interval, Positive }
 import ./rise_ranges { comfortable_rises, joins, rises_between, stride_rises, typed_rises }
-import ./rules { is_within }
-import ./stairs { Limits, Stair }
+import ./stairs { Limits, Stair, is_within }
 
 pub type Side = high | low
 pub type Broken = rise | stride | both

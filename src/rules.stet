@@ -1,6 +1,6 @@
 // What it means for a layout to be workable, stated without regard to how one is found.
 import ./layouts { Layout }
-import ./stairs { Bounds, Limits, Stair }
+import ./stairs { Limits, Stair, is_within }
 
 pub spec fn is_workable(stair: Stair, layout: Layout) -> Bool {
   steps_to = layout.plan.steps_to
@@ -33,10 +33,6 @@ pub spec fn is_comfortable(limits: Limits, layout: Layout) -> Bool {
     } else {
       true
     }
-}
-
-pub spec fn is_within(bounds: Bounds, parts: Int, scale: Int) -> Bool {
-  bounds.least * scale <= parts <= bounds.most * scale
 }
 
 pub spec fn are_best_first(limits: Limits, layouts: [Layout]) -> Bool {

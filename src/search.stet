@@ -10,18 +10,12 @@ part search_terms, proofs/search
 
 import ./feasibility { Lookahead }
 import ./fraction { Fraction, Interval, Positive, covers }
-import ./rise_ranges {
-  comfortable_rises, has_room, is_comfortable_rise, joins, rises_between, rises_with_room,
-}
+import ./rise_ranges { comfortable_rises, has_room, joins, rises_between, rises_with_room }
 import ./rules
 import ./stairs { Level, Stair }
+import ./step_plans { Plan, is_exact, is_possible, leads_to_top, suits, suits_whole }
 
 const few_plans = 100
-
-// Level i is `steps_to[i]` steps above the bottom floor, at any of the step heights in `rises`.
-pub data Plan { steps_to: List<Int>, rises: Interval }
-
-pub fn Plan.steps_in(self, flight: Size) -> Int { @steps_to[flight + 1] - @steps_to[flight] }
 
 pub fn plans(stair: Stair) -> List<Plan> {
   claim are_all_plans(stair, stair.levels.size, result)

@@ -7,6 +7,11 @@ pub data Bounds { least: Positive, most: Positive } where least <= most
 
 pub fn Bounds.has(self, value: Int) -> Bool { @least <= value <= @most }
 
+// Whether `parts / scale` is within the bounds.
+pub spec fn is_within(bounds: Bounds, parts: Int, scale: Int) -> Bool {
+  bounds.least * scale <= parts <= bounds.most * scale
+}
+
 pub data Limits {
   rise: Bounds,     // the height of a step
   going: Bounds,    // the level distance from one riser to the next

@@ -3,12 +3,11 @@ part of agreement
 
 // The search finds a step height for a whole stair just when all its flights can be built with it.
 pub proof fn search_decides(stair: Stair, rise: Fraction) {
-  claim search.is_possible(stair, rise)
-    == can_build_at(stair, range_list(0, stair.flights.size), rise)
+  claim is_possible(stair, rise) == can_build_at(stair, range_list(0, stair.flights.size), rise)
 
   spec flights = range_list(0, stair.flights.size)
   prove every steps_to: List<Int> {
-    if steps_to.size == stair.levels.size and search.suits(stair, steps_to, rise) {
+    if steps_to.size == stair.levels.size and suits(stair, steps_to, rise) {
       can_build_at(stair, flights, rise)
     }
   } by {
@@ -16,7 +15,7 @@ pub proof fn search_decides(stair: Stair, rise: Fraction) {
   }
 
   prove every attempt: Attempt {
-    if builds_all(stair, rise, attempt) { search.is_possible(stair, rise) }
+    if builds_all(stair, rise, attempt) { is_possible(stair, rise) }
   } by {
     built_steps_suit(stair, rise, attempt)
   }
@@ -56,7 +55,7 @@ pub proof fn shortest_going_serves(limits: Limits, flight: Flight, count: Int, r
 }
 
 proof fn suitable_steps_build(stair: Stair, steps_to: [Int], rise: Fraction) {
-  require steps_to.size == stair.levels.size, search.suits(stair, steps_to, rise)
+  require steps_to.size == stair.levels.size, suits(stair, steps_to, rise)
   claim can_build_at(stair, range_list(0, stair.flights.size), rise)
 
   spec starts =
@@ -93,7 +92,7 @@ pub proof fn starts_are_near(
   level: Int,
   other: Int,
 ) {
-  require steps_to.size == stair.levels.size, search.suits(stair, steps_to, rise)
+  require steps_to.size == stair.levels.size, suits(stair, steps_to, rise)
   require 0 <= level < stair.levels.size, 0 <= other < stair.levels.size
   claim start_for(stair, steps_to, rise, other) - start_for(stair, steps_to, rise, level)
     <= stair.levels[level].max_packing * rise.denominator
@@ -158,7 +157,7 @@ pub proof fn fitting_going_has_room(
 
 proof fn built_steps_suit(stair: Stair, rise: Fraction, attempt: Attempt) {
   require builds_all(stair, rise, attempt)
-  claim search.is_possible(stair, rise)
+  claim is_possible(stair, rise)
 
   spec steps_to = attempt.steps_to.map(steps => steps - attempt.steps_to[0])
   prove every upper in 1..steps_to.size {

@@ -2,7 +2,7 @@
 part of conflicts
 
 spec fn all_possible(sections: [Stair], rise: Fraction) -> Bool {
-  every section in sections { search.is_possible(section, rise) }
+  every section in sections { is_possible(section, rise) }
 }
 
 // Whether `flights[start..end]` are neighbours, with a gap below them.
@@ -23,7 +23,7 @@ proof fn one_more_run(
   require are_flights(stair, flights), is_run(flights, start, end), start < end
   require stairs.is_section(section, stair, flights[start], flights[end - 1])
   claim can_build_at(stair, flights[..end], rise)
-    == (can_build_at(stair, flights[..start], rise) and search.is_possible(section, rise))
+    == (can_build_at(stair, flights[..start], rise) and is_possible(section, rise))
 
   spec run = range_list(flights[start], flights[end - 1] + 1)
   agreement.section_decides(stair, section, flights[start], flights[end - 1], rise)

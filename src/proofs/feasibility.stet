@@ -74,7 +74,7 @@ spec fn is_placed(stair: Stair, datum: Int, steps_to: [Int], rise: Fraction) -> 
 spec fn are_all_datums(stair: Stair, heights: [Int]) -> Bool {
   every steps_to: List<Int> {
     every rise: Fraction {
-      if search.suits_whole(stair, steps_to, rise) {
+      if suits_whole(stair, steps_to, rise) {
         any datum in heights { is_placed(stair, datum, steps_to, rise) }
       }
     }
@@ -230,7 +230,7 @@ spec fn is_unpacked(stair: Stair, steps_to: [Int], rise: Fraction, level: Int) -
 }
 
 proof fn lowering_places_it(stair: Stair, steps_to: [Int], rise: Fraction, unpacked: Int) {
-  require search.suits_whole(stair, steps_to, rise), is_unpacked(stair, steps_to, rise, unpacked)
+  require suits_whole(stair, steps_to, rise), is_unpacked(stair, steps_to, rise, unpacked)
   claim is_placed(stair, stair.levels[unpacked].lowest(), steps_to, rise)
 
   spec datum = stair.levels[unpacked].lowest()
@@ -250,7 +250,7 @@ spec fn is_placed_unpacked(stair: Stair, steps_to: [Int], rise: Fraction) -> Boo
 }
 
 proof fn some_level_is_unpacked(stair: Stair, steps_to: [Int], rise: Fraction) {
-  require search.suits_whole(stair, steps_to, rise)
+  require suits_whole(stair, steps_to, rise)
   claim is_placed_unpacked(stair, steps_to, rise)
 
   spec starts =
@@ -269,7 +269,7 @@ proof fn some_level_is_unpacked(stair: Stair, steps_to: [Int], rise: Fraction) {
 // Whether one of these datums has a route at this rise just when the stair can be built with it.
 spec fn are_decisive(stair: Stair, heights: [Int], rise: Fraction) -> Bool {
   is_routed = any datum in heights { has_route_at(stair, datum, rise) }
-  is_routed == search.is_possible(stair, rise)
+  is_routed == is_possible(stair, rise)
     and is_routed == agreement.can_build_at(stair, range_list(0, stair.flights.size), rise)
 }
 
@@ -280,9 +280,7 @@ proof fn routes_decide(stair: Stair, heights: [Int], rise: Fraction) {
   agreement.search_decides(stair, rise)
   prove every datum in heights {
     every route: Route {
-      if is_whole_route(stair, datum, route) and route.rise == rise {
-        search.is_possible(stair, rise)
-      }
+      if is_whole_route(stair, datum, route) and route.rise == rise { is_possible(stair, rise) }
     }
   } by {
     route_builds(stair, datum, route)

@@ -10,7 +10,7 @@ pub proof fn fewer_can_build(stair: Stair, flights: [Int], fewer: [Int]) {
 // Searching a section is the same as asking about its flights where they stand.
 pub proof fn section_decides(stair: Stair, section: Stair, first: Int, last: Int, rise: Fraction) {
   require is_section(section, stair, first, last)
-  claim search.is_possible(section, rise) == can_build_at(stair, range_list(first, last + 1), rise)
+  claim is_possible(section, rise) == can_build_at(stair, range_list(first, last + 1), rise)
 
   spec own = range_list(0, section.flights.size)
   spec run = range_list(first, last + 1)

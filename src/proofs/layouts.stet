@@ -3,7 +3,7 @@ part of layouts
 
 proof fn workable_layouts_suit(stair: Stair, layout: Layout) {
   require rules.is_workable(stair, layout)
-  claim search.suits(stair, layout.plan.steps_to, layout.in_ticks(layout.rise))
+  claim suits(stair, layout.plan.steps_to, layout.in_ticks(layout.rise))
 
   spec steps_to = layout.plan.steps_to
   spec rise = layout.in_ticks(layout.rise)

@@ -34,7 +34,7 @@ pub spec fn is_lookahead(stair: Stair, ahead: Lookahead) -> Bool {
   opaque
   (every chart in ahead.charts { is_chart(stair, chart) }) and every steps_to: List<Int> {
     every rise: Fraction {
-      if search.suits_whole(stair, steps_to, rise) {
+      if suits_whole(stair, steps_to, rise) {
         any chart in ahead.charts { is_placed(stair, chart.datum, steps_to, rise) }
       }
     }
