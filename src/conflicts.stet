@@ -2,7 +2,7 @@
 part conflict_terms, proofs/conflicts
 
 import ./agreement { can_build, can_build_at }
-import ./fraction { Fraction, Interval, Positive, covers }
+import ./fraction { Fraction, Interval, Positive }
 import ./layouts
 import ./rise_ranges { comfortable_rises, is_comfortable_rise, joins, rises_between }
 import ./search
@@ -144,15 +144,8 @@ pub fn agree_apart(stair: Stair, flights: [Int]) -> Bool {
 fn share_a_rise(sections: [Stair]) -> Bool {
   claim result == any rise: Fraction { all_possible(sections, rise) }
 
-  choices = sections.map(section => possible_rises(section))
+  choices = sections.map(section => search.possible_rises(section))
   fraction.have_value_in_common(choices)
-}
-
-fn possible_rises(stair: Stair) -> List<Interval> {
-  claim every rise: Fraction { covers(result, rise) == is_possible(stair, rise) }
-  claim fraction.are_apart(result)
-
-  fraction.merge(search.possible_rises(stair))
 }
 
 // Applies the limits one after another, and blames the one that leaves no count of steps.

@@ -1,9 +1,12 @@
 // Decides whether a stair has a layout, and at which rises, without listing its layouts.
 //
-// `search` keeps each count of steps apart, so every loose landing multiplies its work, and looking
-// for a remedy loosens them all. Here one height is fixed, the datum, and each level has to be a
-// whole number of steps from it. How a level was reached then makes no difference to the flights
-// above, so the ways that reach it in as many steps can be merged.
+// `search` keeps each count of steps apart, so every loose landing multiplies its work. Here one
+// height is fixed, the datum, and each level has to be a whole number of steps from it. How a level
+// was reached then makes no difference to the flights above, so the ways that reach it in as many
+// steps can be merged.
+//
+// `remedies` always uses this search, since it loosens every landing and only needs a yes or a no.
+// `search` turns to it when its own plans start to multiply.
 part lookahead, proofs/feasibility, proofs/lookahead
 
 import ./agreement { Attempt, can_build_whole, start_for }
@@ -29,8 +32,8 @@ fn has_layout_through(stair: Stair, datum: Int) -> Bool {
   not found.is_empty()
 }
 
-// The step heights at which the stair has a layout. The ranges may overlap.
-pub fn possible_rises(stair: Stair) -> List<Interval> {
+// The step heights at which the top floor can be reached. The ranges may overlap.
+pub fn summit_rises(stair: Stair) -> List<Interval> {
   claim every rise: Fraction { covers(result, rise) == is_possible(stair, rise) }
 
   datums(stair).flat_map(datum => summits(stair, datum)).map(summit => summit.rises)

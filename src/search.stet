@@ -4,18 +4,23 @@
 // intersects them. It compares every pair of levels, and not just the two ends of each flight,
 // because a landing has to be packed the same for the flight below it and the flight above.
 //
-// Loose landings multiply the plans for the lower flights, though few may reach the top. Once that
-// begins, `feasibility` is asked which of them do.
+// This search keeps every plan apart, so it's the one that can list layouts. But loose landings
+// multiply the plans for the lower flights, though few may reach the top. `feasibility` is a second
+// search that merges them, so it can only say whether the top is reached, and at which rises. It's
+// the slower one for an ordinary stair, so it's only asked here once the plans start to multiply.
 part search_terms, proofs/search
 
-import ./feasibility { Lookahead }
+import ./feasibility
 import ./fraction { Fraction, Interval, Positive, covers }
 import ./rise_ranges { comfortable_rises, has_room, joins, rises_between, rises_with_room }
 import ./rules
 import ./stairs { Level, Stair }
 import ./step_plans { Plan, is_exact, is_possible, leads_to_top, suits, suits_whole }
 
-const few_plans = 100
+// Plans are multiplying once there are more repeats than this. It only affects speed. At 0, a tall
+// stair with one loose landing pays for a second search that it doesn't need, and at 10,000, a
+// loose tower takes ten times as long. Anything from 10 to 1,000 does about as well.
+const max_repeats = 100
 
 pub fn plans(stair: Stair) -> List<Plan> {
   claim are_all_plans(stair, stair.levels.size, result)
@@ -24,56 +29,74 @@ pub fn plans(stair: Stair) -> List<Plan> {
     is_possible(stair, rise) == any plan in result { plan.rises.has(rise) }
   }
 
-  rises = comfortable_rises(stair.limits)
-  if rises.is_empty() { return [] }
+  top = stair.flights.size
+  var found = plans_at_bottom(stair)
+  var level = climb_until_multiplying(stair, 0, edit found)
+  if level == top { return found }
 
-  var found: List<Plan> = [Plan { steps_to: [0], rises }]
-  var lookahead: Lookahead? = none
-  for flight in 0..stair.flights.size {
-    // These are plans for the flights below this one, and none that reaches the top is missing.
-    invariant are_all_plans(stair, flight + 1, found) and are_in_order(found)
+  // Whenever they multiply, the plans that can't reach the top are dropped.
+  ahead = feasibility.look_ahead(stair)
+  while level < top {
+    // These are plans up to this level, and none that reaches the top is missing.
+    invariant are_all_plans(stair, level + 1, found) and are_in_order(found)
 
-    invariant if lookahead is some(ahead) { feasibility.is_lookahead(stair, ahead) }
-
-    if are_multiplying(found) {
-      ahead = lookahead.take() else feasibility.look_ahead(stair)
-      spec before = found
-      found.retain(plan => ahead.can_finish(stair, plan))
-      proof only_dead_ends_are_lost(stair, flight + 1, before, found)
-      lookahead = ahead
-    }
-
-    found = climb(stair, flight, found)
+    spec before = found
+    found.retain(plan => ahead.can_finish(stair, plan))
+    proof only_dead_ends_are_lost(stair, level + 1, before, found)
+    level = climb_until_multiplying(stair, level, edit found)
   }
 
   found
 }
 
-// The step heights at which the stair has a layout. The ranges may overlap.
+// The step heights at which the stair has a layout, as ranges that don't overlap.
 pub fn possible_rises(stair: Stair) -> List<Interval> {
   claim every rise: Fraction { covers(result, rise) == is_possible(stair, rise) }
+  claim fraction.are_apart(result)
+
+  var found = plans_at_bottom(stair)
+  level = climb_until_multiplying(stair, 0, edit found)
+  if level < stair.flights.size { return fraction.merge(feasibility.summit_rises(stair)) }
+
+  fraction.merge(found.map(plan => plan.rises))
+}
+
+// There's one plan before any flight is climbed, unless no rise is comfortable.
+fn plans_at_bottom(stair: Stair) -> List<Plan> {
+  claim are_all_plans(stair, 1, result) and are_in_order(result)
 
   rises = comfortable_rises(stair.limits)
-  if rises.is_empty() { return [] }
+  if rises.is_empty() { [] } else { [Plan { steps_to: [0], rises }] }
+}
 
-  var found: List<Plan> = [Plan { steps_to: [0], rises }]
-  for flight in 0..stair.flights.size {
-    invariant are_all_plans(stair, flight + 1, found)
+// Carries the plans up from level `start`, and returns the level that they get to. That's the next
+// landing at which they're multiplying, or else the top floor.
+fn climb_until_multiplying(stair: Stair, start: Size, edit found: List<Plan>) -> Size {
+  proved require start < stair.flights.size
+    and are_all_plans(stair, start + 1, found)
+    and are_in_order(found)
+  claim are_all_plans(stair, result + 1, found) and are_in_order(found)
 
-    if are_multiplying(found) { return feasibility.possible_rises(stair) }
+  for flight in start..stair.flights.size {
+    invariant are_all_plans(stair, flight + 1, found) and are_in_order(found)
+
+    if flight > start and are_multiplying(found) { return flight }
     found = climb(stair, flight, found)
   }
 
-  found.map(plan => plan.rises)
+  stair.flights.size
 }
 
-// Whether many plans reach their last level in as many steps as another does, as they do above
-// loose landings. Until then, there's little for `feasibility` to merge, and it's the slower way.
+// A plan is a repeat if it reaches its last level in as many steps as an earlier one does. Those
+// are what `feasibility` can merge, so a great many plans with no repeats aren't multiplying.
 fn are_multiplying(found: [Plan]) -> Bool {
-  if found.size <= few_plans { return false }
+  // The size is tested first just to save counting.
+  found.size > max_repeats and count_repeats(found) > max_repeats
+}
 
+fn count_repeats(found: [Plan]) -> Int {
   totals = Set.of(found.map(plan => plan.steps_to[plan.steps_to.size - 1]))
-  found.size > totals.size + few_plans
+  found.size - totals.size
 }
 
 // Continues each plan up one more flight, in every way that works.
