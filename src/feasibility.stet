@@ -18,6 +18,8 @@ import ./step_plans { Plan, is_possible, leads_to_top, suits_whole }
 // A level can be reached `steps` above the datum, or below it if that's negative, at these rises.
 data Foothold { steps: Int, rises: Interval } where not rises.is_empty()
 
+type Direction = up | down
+
 pub fn has_layout(stair: Stair) -> Bool {
   claim result == can_build_whole(stair)
 
@@ -79,7 +81,7 @@ fn summits(stair: Stair, datum: Int) -> List<Foothold> {
 
     proof top_is_cut_off(stair, datum, flight, reached)
     if reached.is_empty() { return [] }
-    above = merge(reached.flat_map(foot => climb(stair, datum, flight, foot)))
+    above = merge(reached.flat_map(foot => cross(stair, datum, flight, :up, foot)))
     proof head_is_reached(stair, datum, flight, reached, above)
     reached = above
   }
@@ -106,28 +108,40 @@ fn footholds_on(level: Level, datum: Int, rises: Interval) -> List<Foothold> {
   found
 }
 
-// The footholds at the head of a flight that can be reached from this one at its foot.
-fn climb(stair: Stair, datum: Int, flight: Size, foot: Foothold) -> List<Foothold> {
+// The footholds at the far end of a flight that can be reached from `start`, at its near end. It's
+// inline so that `way` isn't tested in the loop, where remedies spend most of their time.
+inline fn cross(
+  stair: Stair,
+  datum: Int,
+  flight: Size,
+  way: Direction,
+  start: Foothold,
+) -> List<Foothold> {
   require flight < stair.flights.size
   claim every spot: Spot {
-    holds(result, spot) == leads_to(stair, datum, flight, foot, spot)
+    holds(result, spot) == is_across(stair, datum, flight, way, start, spot)
   }
 
   limits = stair.limits
-  head = stair.levels[flight + 1]
-  (lowest, highest) = steps_to_try(head, datum, foot.rises)
-  fewest = max(limits.steps.least, lowest - foot.steps)
-  most = min(limits.steps.most, highest - foot.steps)
+  far_end = stair.levels[if way is :up { flight + 1 } else { flight }]
+  (lowest, highest) = steps_to_try(far_end, datum, start.rises)
+  (fewest, most) = match way {
+    :up => (lowest - start.steps, highest - start.steps)
+    :down => (start.steps - highest, start.steps - lowest)
+  }
+
   var found = List<Foothold>()
-  for count in fewest..most + 1 {
+  for count in max(fewest, limits.steps.least)..min(most, limits.steps.most) + 1 {
     invariant every spot: Spot {
       holds(found, spot)
-        == (spot.steps - foot.steps < count and leads_to(stair, datum, flight, foot, spot))
+        == ((spot.steps - start.steps).abs() < count
+          and is_across(stair, datum, flight, way, start, spot))
     }
 
     // More steps would need more room still.
-    rises = rises_with_room(limits, stair.flights[flight], count, foot.rises) else break
-    if foothold_at(head, datum, foot.steps + count, rises) is some(next) { found.push(next) }
+    rises = rises_with_room(limits, stair.flights[flight], count, start.rises) else break
+    steps = if way is :up { start.steps + count } else { start.steps - count }
+    if foothold_at(far_end, datum, steps, rises) is some(next) { found.push(next) }
   }
 
   found

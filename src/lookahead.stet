@@ -36,7 +36,7 @@ fn chart_for(stair: Stair, datum: Int) -> Chart? {
       charts_every_route(stair, datum, above, levels[above])
     }
 
-    feet = merge(heads.flat_map(head => descend(stair, datum, flight, head)))
+    feet = merge(heads.flat_map(head => cross(stair, datum, flight, :down, head)))
     proof feet_hold_every_route(stair, datum, flight, heads, feet)
     levels[flight] = by_steps(feet)
     heads = feet
@@ -51,32 +51,6 @@ fn by_steps(footholds: [Foothold]) -> Map<Int, List<Foothold>> {
   }
 
   footholds.group_by(foothold => foothold.steps)
-}
-
-// The footholds at the foot of a flight from which this one at its head can be reached.
-fn descend(stair: Stair, datum: Int, flight: Size, head: Foothold) -> List<Foothold> {
-  require flight < stair.flights.size
-  claim every spot: Spot {
-    holds(result, spot) == leads_from(stair, datum, flight, head, spot)
-  }
-
-  limits = stair.limits
-  foot = stair.levels[flight]
-  (lowest, highest) = steps_to_try(foot, datum, head.rises)
-  fewest = max(limits.steps.least, head.steps - highest)
-  most = min(limits.steps.most, head.steps - lowest)
-  var found = List<Foothold>()
-  for count in fewest..most + 1 {
-    invariant every spot: Spot {
-      holds(found, spot)
-        == (head.steps - spot.steps < count and leads_from(stair, datum, flight, head, spot))
-    }
-
-    rises = rises_with_room(limits, stair.flights[flight], count, head.rises) else break
-    if foothold_at(foot, datum, head.steps - count, rises) is some(next) { found.push(next) }
-  }
-
-  found
 }
 
 pub fn Lookahead.can_finish(self, stair: Stair, plan: Plan) -> Bool {

@@ -1,4 +1,4 @@
-// Terms and lemmas for the proof that the quick test finds a layout just when there is one.
+// Terms and lemmas for the proof that `has_layout` is true just when the stair has one.
 part of feasibility
 
 // This many steps of this height, from the datum.
@@ -28,6 +28,26 @@ spec fn leads_to(stair: Stair, datum: Int, flight: Int, foot: Foothold, spot: Sp
   foot.rises.has(spot.rise)
     and can_take(stair, flight, spot.steps - foot.steps, spot.rise)
     and is_on(stair.levels[flight + 1], datum, spot)
+}
+
+spec fn leads_from(stair: Stair, datum: Int, flight: Int, head: Foothold, spot: Spot) -> Bool {
+  head.rises.has(spot.rise)
+    and can_take(stair, flight, head.steps - spot.steps, spot.rise)
+    and is_on(stair.levels[flight], datum, spot)
+}
+
+spec fn is_across(
+  stair: Stair,
+  datum: Int,
+  flight: Int,
+  way: Direction,
+  start: Foothold,
+  spot: Spot,
+) -> Bool {
+  match way {
+    :up => leads_to(stair, datum, flight, start, spot)
+    :down => leads_from(stair, datum, flight, start, spot)
+  }
 }
 
 // How many steps each level is from the datum.

@@ -41,12 +41,6 @@ pub spec fn is_lookahead(stair: Stair, ahead: Lookahead) -> Bool {
   }
 }
 
-spec fn leads_from(stair: Stair, datum: Int, flight: Int, head: Foothold, spot: Spot) -> Bool {
-  head.rises.has(spot.rise)
-    and can_take(stair, flight, head.steps - spot.steps, spot.rise)
-    and is_on(stair.levels[flight], datum, spot)
-}
-
 proof fn feet_hold_every_route(
   stair: Stair,
   datum: Int,
