@@ -4,43 +4,83 @@ import ./conflicts { Conflict, Misfit }
 import ./fraction { Fraction, Interval, Positive }
 import ./lengths
 import ./near_misses { Broken }
-import ./rise_ranges { comfortable_rises, typed_rises }
+import ./rise_ranges { comfortable_rises }
 import ./rounding { Precision }
 import ./search
 import ./stairs { Stair }
+
+// A piece of a message. Its rises are kept as numbers until the whole message is known, since they
+// all share one precision, which has to tell every two of them apart.
+type Piece =
+  | words(Text)
+  | rises(Interval)   // Both ends are rounded.
+  | limits(Interval)  // An end that the builder typed is quoted exactly.
 
 pub fn explain(stair: Stair, conflict: Conflict, asked: Precision) -> Text {
   match conflict {
     :limits => "no layout works: no rise and going within your limits make up the stride."
     :misfits(misfits) => {
-      ranges = misfits.flat_map(misfit => ranges_shown(stair, misfit))
-      precision = precision_for(stair, ranges, asked)
-      reasons = misfits.map(misfit => explain_misfit(stair, misfit, precision))
-      "no layout works.\n\n{reasons.join("\n")}"
+      var pieces: List<Piece> = [:words("no layout works.\n")]
+      for misfit in misfits { explain_misfit(stair, misfit, edit pieces) }
+      show_pieces(stair, pieces, asked)
     }
     :disagreement(flights) => explain_disagreement(stair, flights, asked)
   }
 }
 
-// One precision serves a whole message, so this needs every range of rise that's in it.
-fn precision_for(stair: Stair, ranges: [Interval], asked: Precision) -> Precision {
+fn show_pieces(stair: Stair, pieces: [Piece], asked: Precision) -> Text {
+  precision = telling_apart(stair, pieces.filter_map(range_in), asked)
+  var text = ""
+  for piece in pieces {
+    match piece {
+      :words(words) => text.add(words)
+      :rises(range) => text.add(stair.ruler.show_interval(range, precision))
+      :limits(range) =>
+        text.add(lengths.show_range(range, end => show_limit(stair, end, precision)))
+    }
+  }
+
+  text
+}
+
+fn range_in(piece: Piece) -> Interval? {
+  match piece {
+    :words(_) => none
+    :rises(range) | :limits(range) => range
+  }
+}
+
+// The precision at which no two different ends of these ranges look the same.
+fn telling_apart(stair: Stair, ranges: [Interval], asked: Precision) -> Precision {
   rises = ranges.flat_map(range => [range.low, range.high])
   rounding.precision_for(rises, asked, stair.ruler.graduation)
 }
 
-// The ranges of rise that `explain_misfit` prints.
-fn ranges_shown(stair: Stair, misfit: Misfit) -> List<Interval> {
-  :between_counts(too_many) = misfit.reason else return []
-  near_misses.find(stair, misfit.flight, too_many).map(miss => miss.rises)
-    + [comfortable_rises(stair.limits)]
+fn show_limit(stair: Stair, end: Fraction, precision: Precision) -> Text {
+  typed = as_typed(stair, end) else return stair.ruler.show_fraction(end, precision)
+  stair.ruler.show(typed)
 }
 
-fn explain_misfit(stair: Stair, misfit: Misfit, precision: Precision) -> Text {
+// The number on the `rise` line that this end of the comfortable rises equals. If there's none, the
+// end was worked out from the stride.
+fn as_typed(stair: Stair, end: Fraction) -> Int? {
+  for typed in [stair.limits.rise.least, stair.limits.rise.most] {
+    if end.numerator == typed * end.denominator { return typed }
+  }
+
+  none
+}
+
+fn explain_misfit(stair: Stair, misfit: Misfit, edit pieces: List<Piece>) {
   flight = stair.flights[misfit.flight]
   ruler = stair.ruler
+  pieces.push(:words("\nFlight '{flight.name}' "))
   reason: Text = match misfit.reason {
     :no_climb => "has nothing to climb once the finishes are laid."
-    :between_counts(too_many) => explain_no_count(stair, misfit.flight, too_many, precision)
+    :between_counts(too_many) => {
+      explain_no_count(stair, misfit.flight, too_many, edit pieces)
+      return
+    }
     :count_not_allowed(fewest, most) => {
       allowed = stair.limits.steps
       "needs {count_range(fewest, most)}, but you allow {count_range(allowed.least, allowed.most)}."
@@ -52,34 +92,24 @@ fn explain_misfit(stair: Stair, misfit: Misfit, precision: Precision) -> Text {
     }
   }
 
-  "Flight '{flight.name}' {reason}"
+  pieces.push(:words(reason))
 }
 
-fn explain_no_count(stair: Stair, flight: Size, too_many: Positive, precision: Precision) -> Text {
-  typed = typed_rises(stair.limits)
+fn explain_no_count(stair: Stair, flight: Size, too_many: Positive, edit pieces: List<Piece>) {
   comfortable = comfortable_rises(stair.limits)
-  is_narrowed = not (comfortable.has(typed.low) and comfortable.has(typed.high))
-  allowed = lengths.show_range(comfortable, end => show_limit(stair, end, precision))
-  var text = "has no whole count of steps with a rise of {allowed}"
-  text.add(if is_narrowed { ", which is all that your stride and going leave." } else { "." })
+  is_narrowed = as_typed(stair, comfortable.low) != stair.limits.rise.least
+    or as_typed(stair, comfortable.high) != stair.limits.rise.most
+  ending = if is_narrowed { ", which is all that your stride and going leave." } else { "." }
+  pieces.push(:words("has no whole count of steps with a rise of "))
+  pieces.push(:limits(comfortable))
+  pieces.push(:words(ending))
   for miss in near_misses.find(stair, flight, too_many) {
-    steps = miss.count.with_noun("step", "steps")
-    text.add("\n  {steps}: {stair.ruler.show_interval(miss.rises, precision)}")
+    pieces.push(:words("\n  {miss.count.with_noun("step", "steps")}: "))
+    pieces.push(:rises(miss.rises))
     if is_narrowed {
-      text.add(", too {miss.side.name} for {limit_names(miss.broken)}")
+      pieces.push(:words(", too {miss.side.name} for {limit_names(miss.broken)}"))
     }
   }
-
-  text
-}
-
-// A limit that the builder typed is never rounded, but one that's worked out from the stride is.
-fn show_limit(stair: Stair, limit: Fraction, precision: Precision) -> Text {
-  for typed in [stair.limits.rise.least, stair.limits.rise.most] {
-    if limit.numerator == typed * limit.denominator { return stair.ruler.show(typed) }
-  }
-
-  stair.ruler.show_fraction(limit, precision)
 }
 
 table limit_names(broken: Broken) -> Str {
@@ -94,7 +124,7 @@ fn count_range(fewest: Int, most: Int) -> Text {
 
 fn explain_disagreement(stair: Stair, flights: [Int], asked: Precision) -> Text {
   separate = flights.map(flight => search.plans(stair.section(flight, flight)))
-  precision = precision_for(stair, separate.flat_map(plans => plans.map(plan => plan.rises)), asked)
+  precision = telling_apart(stair, separate.flat_map(plans => plans.map(plan => plan.rises)), asked)
   var rows: List<List<Text>> = [["Flight", "Steps", "Range of rise"]]
   for position, plans in take separate {
     for index, plan in plans {
