@@ -5,7 +5,7 @@ import ./fraction { Fraction, Interval, Positive }
 import ./lengths
 import ./near_misses { Broken }
 import ./rise_ranges { comfortable_rises }
-import ./rounding { Precision }
+import ./rounding { Precision, Style }
 import ./search
 import ./stairs { Stair }
 
@@ -16,20 +16,20 @@ type Piece =
   | rises(Interval)   // Both ends are rounded.
   | limits(Interval)  // An end that the builder typed is quoted exactly.
 
-pub fn explain(stair: Stair, conflict: Conflict, asked: Precision) -> Text {
+pub fn explain(stair: Stair, conflict: Conflict, style: Style) -> Text {
   match conflict {
     :limits => "no layout works: no rise and going within your limits make up the stride."
     :misfits(misfits) => {
       var pieces: List<Piece> = [:words("no layout works.\n")]
       for misfit in misfits { explain_misfit(stair, misfit, edit pieces) }
-      show_pieces(stair, pieces, asked)
+      show_pieces(stair, pieces, style)
     }
-    :disagreement(flights) => explain_disagreement(stair, flights, asked)
+    :disagreement(flights) => explain_disagreement(stair, flights, style)
   }
 }
 
-fn show_pieces(stair: Stair, pieces: [Piece], asked: Precision) -> Text {
-  precision = telling_apart(stair, pieces.filter_map(range_in), asked)
+fn show_pieces(stair: Stair, pieces: [Piece], style: Style) -> Text {
+  precision = telling_apart(stair, pieces.filter_map(range_in), style)
   var text = ""
   for piece in pieces {
     match piece {
@@ -51,9 +51,9 @@ fn range_in(piece: Piece) -> Interval? {
 }
 
 // The precision at which no two different ends of these ranges look the same.
-fn telling_apart(stair: Stair, ranges: [Interval], asked: Precision) -> Precision {
+fn telling_apart(stair: Stair, ranges: [Interval], style: Style) -> Precision {
   rises = ranges.flat_map(range => [range.low, range.high])
-  rounding.precision_for(rises, asked, stair.ruler.graduation)
+  rounding.precision_for(rises, style, stair.ruler.graduation)
 }
 
 fn show_limit(stair: Stair, end: Fraction, precision: Precision) -> Text {
@@ -122,9 +122,9 @@ fn count_range(fewest: Int, most: Int) -> Text {
   if fewest == most { most.with_noun("step", "steps") } else { "{fewest} to {most} steps" }
 }
 
-fn explain_disagreement(stair: Stair, flights: [Int], asked: Precision) -> Text {
+fn explain_disagreement(stair: Stair, flights: [Int], style: Style) -> Text {
   separate = flights.map(flight => search.plans(stair.section(flight, flight)))
-  precision = telling_apart(stair, separate.flat_map(plans => plans.map(plan => plan.rises)), asked)
+  precision = telling_apart(stair, separate.flat_map(plans => plans.map(plan => plan.rises)), style)
   var rows: List<List<Text>> = [["Flight", "Steps", "Range of rise"]]
   for position, plans in take separate {
     for index, plan in plans {

@@ -8,9 +8,7 @@ import ./samples { house_limits, roomy_stair }
 import ./stairs { Bounds, Limits }
 import ./typist
 
-fn explained(stair: Stair) -> Text {
-  explain(stair, conflicts.diagnose(stair), rounding.usual_precision)
-}
+fn explained(stair: Stair) -> Text { explain(stair, conflicts.diagnose(stair), :decimals) }
 
 fn last_line(limits: Str, entries: [Str]) -> Text {
   explained(samples.stair(limits, entries)).lines().last() else panic("there's a message")

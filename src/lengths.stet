@@ -1,6 +1,6 @@
 // Reads and prints lengths. A length is held as a whole number of ticks.
 import ./fraction { Fraction, Interval, is_nearest }
-import ./rounding { Precision, usual_precision }
+import ./rounding { Precision }
 
 // Both a thousandth and a sixty-fourth are a whole number of ticks.
 pub const ticks_per_unit = 8000
@@ -82,7 +82,7 @@ pub fn Ruler.show(self, ticks: Int) -> Text {
 }
 
 // Prints a length that's been worked out, with a ~ if it has to be rounded.
-pub fn Ruler.show_fraction(self, ticks: Fraction, precision: Precision = usual_precision) -> Text {
+pub fn Ruler.show_fraction(self, ticks: Fraction, precision: Precision) -> Text {
   match precision {
     :places(places) => @show_to_places(ticks, places)
     :graduation => @show_to_graduation(ticks)
@@ -115,7 +115,7 @@ fn Ruler.show_to_places(self, ticks: Fraction, places: Size) -> Text {
   "~{sign}{whole}.{remainder.zero_pad(places)}".without_trailing_zeros()
 }
 
-pub fn Ruler.show_interval(self, ticks: Interval, precision: Precision = usual_precision) -> Text {
+pub fn Ruler.show_interval(self, ticks: Interval, precision: Precision) -> Text {
   show_range(ticks, end => @show_fraction(end, precision))
 }
 

@@ -52,10 +52,10 @@ test "a huge number is refused" {
 test "lengths are printed as the ruler shows them" {
   metric = Ruler { unit: :millimetres, graduation: 8000 }
   expect metric.show(800_000) == "100" and metric.show(-4000) == "-0.5" and metric.show(0) == "0"
-  expect metric.show_fraction(Fraction(8_000_000, 6)) == "~166.667"
-  expect metric.show_fraction(Fraction(8_000_000, 16)) == "62.5"
-  expect metric.show_fraction(Fraction(-8000, 30)) == "~-0.033"
-  expect metric.show_fraction(Fraction(-1, 3)) == "~0"
+  expect metric.show_fraction(Fraction(8_000_000, 6), :places(3)) == "~166.667"
+  expect metric.show_fraction(Fraction(8_000_000, 16), :places(3)) == "62.5"
+  expect metric.show_fraction(Fraction(-8000, 30), :places(3)) == "~-0.033"
+  expect metric.show_fraction(Fraction(-1, 3), :places(3)) == "~0"
   expect metric.show_fraction(Fraction(1, 3), :places(5)) == "~0.00004"
   expect mixed_number(Fraction(8_000_000, 6)) == "166 2/3"
 

@@ -9,7 +9,7 @@ import ./fraction { Positive }
 import ./layouts
 import ./remedies
 import ./report
-import ./rounding { Precision, usual_precision }
+import ./rounding { Style }
 import ./stair_file
 import ./stairs { Stair }
 
@@ -64,20 +64,16 @@ fn read_stair(file: cli.File?) -> Stair {
   stair_file.parse(text) catch mistake { fail Failure.bad_input(mistake.describe()) }
 }
 
-fn answer(
-  stair: Stair,
-  number: Positive,
-  max_rows: Size,
-  precision: Precision = usual_precision,
-) -> Text {
+fn answer(stair: Stair, number: Positive, max_rows: Size, style: Style) -> Text {
   // The search could use up its memory before it reached a flight that can never be built.
   workable = if conflicts.any_fails_alone(stair) { [] } else { layouts.solve(stair) }
   if workable.is_empty() {
-    fail Failure.no_layout(explanation.explain(stair, conflicts.diagnose(stair), precision))
+    fail Failure.no_layout(explanation.explain(stair, conflicts.diagnose(stair), style))
   }
 
   chosen = workable.get(number - 1)
     else fail Failure.bad_input("there's no layout {number}: the last is {workable.size}")
+  precision = style.usual_precision
   summary = report.summary(stair, workable, max_rows, precision)
   "{summary}\n{report.details(stair, chosen, number, precision)}"
 }
@@ -87,12 +83,11 @@ fn answer_within(
   stair: Stair,
   number: Positive,
   max_rows: Size,
-  precision: Precision = usual_precision,
+  style: Style,
 ) -> Text {
-  within_memory(memory, () => answer(stair, number, max_rows, precision))
-    else fail Failure.unfinished(
-      "there are too many counts of steps to try: allow less packing, or narrow the rise"
-    )
+  within_memory(memory, () => answer(stair, number, max_rows, style)) else fail Failure.unfinished(
+    "there are too many counts of steps to try: allow less packing, or narrow the rise"
+  )
 }
 
 fn advice_within(memory: Size, stair: Stair) -> Text {
@@ -129,9 +124,9 @@ fn complain(failure: Failure) -> u8 {
 
 fn run(options: Options) -> u8 {
   stair = read_stair(options.file)
-  precision = if options.tape { Precision.graduation } else { usual_precision }
+  style: Style = if options.tape { :tape } else { :decimals }
   output = answer_within(
-    max_memory, stair, options.layout, options.list, precision,
+    max_memory, stair, options.layout, options.list, style,
   ) catch :no_layout(reason) {
     if not options.remedies { fail Failure.no_layout("{reason}\nTry --remedies.") }
 

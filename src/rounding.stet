@@ -4,12 +4,18 @@ part proofs/rounding
 import ./fraction { Fraction, Positive, is_nearest }
 import ./lengths { ticks_per_unit }
 
-pub const usual_places = 3
+const usual_places = 3
 
-// What a length that the program works out is rounded to.
+// What a length that the program works out is rounded to: exactly this many decimal places, or the
+// ruler's graduation.
 pub type Precision = places(Size) | graduation
 
-pub const usual_precision: Precision = :places(usual_places)
+// How the builder asked for such lengths to be shown. A layout always has the usual precision, but
+// a failure may need a finer one, which `precision_for` chooses.
+pub table Style | usual_precision: Precision {
+  decimals      | :places(usual_places)
+  tape          | :graduation
+}
 
 // Returns the nearest count of the last place, so 7.0568 to three places is 7057. A half rounds up.
 pub fn round(ticks: Fraction, places: Size) -> i128 {
@@ -19,13 +25,13 @@ pub fn round(ticks: Fraction, places: Size) -> i128 {
   (2 * i128(ticks.numerator) * 10.pow(places) + width).floor_div(2 * width)
 }
 
-// Returns what to round a failure's rises to, so that no two look the same. That's the precision
-// that was asked for, or else enough decimal places.
-pub fn precision_for(values: [Fraction], asked: Precision, graduation: Positive) -> Precision {
-  claim if asked is :places(least) { result == :places(places_for(values, least)) }
+// Returns what to round a failure's rises to, so that no two look the same. That's the style's
+// usual precision, or else enough decimal places.
+pub fn precision_for(values: [Fraction], style: Style, graduation: Positive) -> Precision {
+  claim if style is :decimals { result == :places(places_for(values, 3)) }
 
   // Graduations are given up only if two different values would share one.
-  claim if asked is :graduation {
+  claim if style is :tape {
     (result is :graduation) == every a in values {
       every b in values {
         if not b.is_at_most(a) { a.round_to(graduation) != b.round_to(graduation) }
@@ -50,14 +56,14 @@ pub fn precision_for(values: [Fraction], asked: Precision, graduation: Positive)
   }
 
   // Decimals that stand in for graduations are within half of one too.
-  claim if asked is :graduation and result is :places(places) {
+  claim if style is :tape and result is :places(places) {
     every value in values { is_within_half(value, places, graduation) }
   }
 
-  match asked {
-    :places(least) => :places(places_for(values, least))
-    :graduation if are_told_apart(values, value => value.round_to(graduation)) => :graduation
-    :graduation => {
+  match style {
+    :decimals => :places(places_for(values, usual_places))
+    :tape if are_told_apart(values, value => value.round_to(graduation)) => :graduation
+    :tape => {
       places = places_for(values, places_as_fine_as(graduation))
       prove graduation * 10.pow(places) >= ticks_per_unit
       :places(places)
@@ -73,7 +79,7 @@ fn places_as_fine_as(graduation: Positive) -> Size {
 // Each count of places is tried on all of the values, since two that are told apart at one count
 // can meet again at the next, as 0.00049 and 0.00051 do. No rise has a denominator above 8,000,000,
 // so 18 places always do, and the power of ten fits in an Int.
-pub fn places_for(values: [Fraction], least: Size = usual_places) -> Size {
+fn places_for(values: [Fraction], least: Size) -> Size {
   claim result >= least and are_told_apart(values, value => round(value, result))
   claim every fewer: Size {
     if least <= fewer < result { not are_told_apart(values, value => round(value, fewer)) }

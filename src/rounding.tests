@@ -12,13 +12,13 @@ test "a half rounds up, on both sides of zero" {
 }
 
 test "equal values need no more places, however they're written" {
-  expect places_for([]) == 3
-  expect places_for([Fraction(1, 3), Fraction(2, 6)]) == 3
+  expect places_for([], 3) == 3
+  expect places_for([Fraction(1, 3), Fraction(2, 6)], 3) == 3
 }
 
 test "values that are told apart can meet again at the next place" {
-  expect places_for([49, 51].map(hundred_thousandths)) == 3
-  expect places_for([49, 51, 10].map(hundred_thousandths)) == 5
+  expect places_for([49, 51].map(hundred_thousandths), 3) == 3
+  expect places_for([49, 51, 10].map(hundred_thousandths), 3) == 5
 }
 
 // These have up to the largest denominator that a rise can, and are as close as that allows.
@@ -32,7 +32,7 @@ test "close values are printed apart and in order, to any count of places" (seed
     Fraction(ticks * count + rng.between(-1, 1), count)
   })
 
-  places = places_for(values)
+  places = places_for(values, 3)
   quoted = values.map(value => Quoted {
     cell: ruler.show_fraction(value, :places(places)),
     rise: Rise { parts: value.numerator, scale: value.denominator },
@@ -42,13 +42,13 @@ test "close values are printed apart and in order, to any count of places" (seed
 }
 
 test "graduations are used unless two different values share one" {
-  expect precision_for([], :graduation, 500) == :graduation
-  expect precision_for([Fraction(1, 3), Fraction(2, 6)], :graduation, 500) == :graduation
-  expect precision_for([Fraction(249), Fraction(250)], :graduation, 500) == :graduation
-  expect precision_for([Fraction(250), Fraction(749)], :graduation, 500) == :places(3)
+  expect precision_for([], :tape, 500) == :graduation
+  expect precision_for([Fraction(1, 3), Fraction(2, 6)], :tape, 500) == :graduation
+  expect precision_for([Fraction(249), Fraction(250)], :tape, 500) == :graduation
+  expect precision_for([Fraction(250), Fraction(749)], :tape, 500) == :places(3)
 }
 
 test "the places that stand in for a graduation are no coarser than it is" {
-  expect precision_for([Fraction(9), Fraction(13)], :graduation, 9) == :places(3)
-  expect precision_for([Fraction(7, 2), Fraction(5)], :graduation, 7) == :places(4)
+  expect precision_for([Fraction(9), Fraction(13)], :tape, 9) == :places(3)
+  expect precision_for([Fraction(7, 2), Fraction(5)], :tape, 7) == :places(4)
 }
