@@ -2,7 +2,6 @@
 import unicode
 import ./conflicts { Conflict, Misfit }
 import ./fraction { Fraction, Interval, Positive }
-import ./lengths
 import ./near_misses { Broken }
 import ./rise_ranges { comfortable_rises }
 import ./rounding { Precision, Style }
@@ -34,9 +33,9 @@ fn show_pieces(stair: Stair, pieces: [Piece], style: Style) -> Text {
   for piece in pieces {
     match piece {
       :words(words) => text.add(words)
-      :rises(range) => text.add(stair.ruler.show_interval(range, precision))
+      :rises(range) => text.add(rounding.show_interval(stair.ruler, range, precision))
       :limits(range) =>
-        text.add(lengths.show_range(range, end => show_limit(stair, end, precision)))
+        text.add(rounding.show_range(range, end => show_limit(stair, end, precision)))
     }
   }
 
@@ -57,7 +56,7 @@ fn telling_apart(stair: Stair, ranges: [Interval], style: Style) -> Precision {
 }
 
 fn show_limit(stair: Stair, end: Fraction, precision: Precision) -> Text {
-  typed = as_typed(stair, end) else return stair.ruler.show_fraction(end, precision)
+  typed = as_typed(stair, end) else return rounding.show_fraction(stair.ruler, end, precision)
   stair.ruler.show(typed)
 }
 
@@ -129,7 +128,11 @@ fn explain_disagreement(stair: Stair, flights: [Int], style: Style) -> Text {
   for position, plans in take separate {
     for index, plan in plans {
       name = if index == 0 { stair.flights[flights[position]].name } else { "" }
-      rows.push([name, "{plan.steps_in(0)}", stair.ruler.show_interval(plan.rises, precision)])
+      rows.push([
+        name,
+        "{plan.steps_in(0)}",
+        rounding.show_interval(stair.ruler, plan.rises, precision),
+      ])
     }
   }
 

@@ -1,6 +1,5 @@
-// Reads and prints lengths. A length is held as a whole number of ticks.
-import ./fraction { Fraction, Interval, is_nearest }
-import ./rounding { Precision }
+// Reads and prints lengths exactly. A length is held as a whole number of ticks.
+import ./fraction { Fraction }
 
 // Both a thousandth and a sixty-fourth are a whole number of ticks.
 pub const ticks_per_unit = 8000
@@ -79,49 +78,6 @@ pub fn Ruler.show(self, ticks: Int) -> Text {
   }
 
   decimal(ticks)
-}
-
-// Prints a length that's been worked out, with a ~ if it has to be rounded.
-pub fn Ruler.show_fraction(self, ticks: Fraction, precision: Precision) -> Text {
-  match precision {
-    :places(places) => @show_to_places(ticks, places)
-    :graduation => @show_to_graduation(ticks)
-  }
-}
-
-fn Ruler.show_to_graduation(self, ticks: Fraction) -> Text {
-  claim any mark: Int {
-    is_nearest(mark, @graduation, ticks.numerator, ticks.denominator)
-      and result
-        == if ticks.numerator % (@graduation * ticks.denominator) == 0 {
-          @show(mark)
-        } else {
-          "~{@show(mark)}"
-        }
-  }
-
-  nearest = ticks.round_to(@graduation)
-  if nearest * ticks.denominator == ticks.numerator { @show(nearest) } else { "~{@show(nearest)}" }
-}
-
-// Only what falls between two ticks is rounded.
-fn Ruler.show_to_places(self, ticks: Fraction, places: Size) -> Text {
-  if ticks.numerator % ticks.denominator == 0 { return @show(ticks.numerator / ticks.denominator) }
-
-  rounded = rounding.round(ticks, places)
-  sign = if rounded < 0 { "-" } else { "" }
-  whole = rounded.abs() / 10.pow(places)
-  remainder = Int(rounded.abs() % 10.pow(places))
-  "~{sign}{whole}.{remainder.zero_pad(places)}".without_trailing_zeros()
-}
-
-pub fn Ruler.show_interval(self, ticks: Interval, precision: Precision) -> Text {
-  show_range(ticks, end => @show_fraction(end, precision))
-}
-
-pub fn show_range(ticks: Interval, show_end: fn(Fraction) -> Text) -> Text {
-  if ticks.high.is_at_most(ticks.low) { return "only {show_end(ticks.low)}" }
-  "{show_end(ticks.low)} to {show_end(ticks.high)}"
 }
 
 type Millionths = Decimal(6)

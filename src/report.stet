@@ -19,7 +19,7 @@ pub fn summary(stair: Stair, workable: [Layout], max_rows: Size, precision: Prec
       show(stair, layout, layout.rise, precision),
       show(stair, layout, layout.going, precision),
       show(stair, layout, thickest, precision),
-      stair.ruler.show_interval(layout.plan.rises, precision),
+      rounding.show_interval(stair.ruler, layout.plan.rises, precision),
     ])
   }
 
@@ -98,5 +98,5 @@ fn mark_table(stair: Stair, layout: Layout) -> Text {
 }
 
 fn show(stair: Stair, layout: Layout, parts: Int, precision: Precision) -> Text {
-  stair.ruler.show_fraction(layout.in_ticks(parts), precision)
+  rounding.show_fraction(stair.ruler, layout.in_ticks(parts), precision)
 }

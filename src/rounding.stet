@@ -1,8 +1,8 @@
-// Rounds lengths for printing, and chooses enough places to tell close ones apart.
+// Prints the lengths that have to be rounded, and chooses enough places to tell close ones apart.
 part proofs/rounding
 
-import ./fraction { Fraction, Positive, is_nearest }
-import ./lengths { ticks_per_unit }
+import ./fraction { Fraction, Interval, Positive, is_nearest }
+import ./lengths { Ruler, ticks_per_unit }
 
 const usual_places = 3
 
@@ -17,8 +17,57 @@ pub table Style | usual_precision: Precision {
   tape          | :graduation
 }
 
+// Prints a length that's been worked out, with a ~ if it has to be rounded.
+pub fn show_fraction(ruler: Ruler, ticks: Fraction, precision: Precision) -> Text {
+  match precision {
+    :places(places) => show_to_places(ruler, ticks, places)
+    :graduation => show_to_graduation(ruler, ticks)
+  }
+}
+
+fn show_to_graduation(ruler: Ruler, ticks: Fraction) -> Text {
+  claim any mark: Int {
+    is_nearest(mark, ruler.graduation, ticks.numerator, ticks.denominator)
+      and result
+        == if ticks.numerator % (ruler.graduation * ticks.denominator) == 0 {
+          ruler.show(mark)
+        } else {
+          "~{ruler.show(mark)}"
+        }
+  }
+
+  nearest = ticks.round_to(ruler.graduation)
+  if nearest * ticks.denominator == ticks.numerator {
+    ruler.show(nearest)
+  } else {
+    "~{ruler.show(nearest)}"
+  }
+}
+
+// Only what falls between two ticks is rounded.
+fn show_to_places(ruler: Ruler, ticks: Fraction, places: Size) -> Text {
+  if ticks.numerator % ticks.denominator == 0 {
+    return ruler.show(ticks.numerator / ticks.denominator)
+  }
+
+  rounded = round(ticks, places)
+  sign = if rounded < 0 { "-" } else { "" }
+  whole = rounded.abs() / 10.pow(places)
+  remainder = Int(rounded.abs() % 10.pow(places))
+  "~{sign}{whole}.{remainder.zero_pad(places)}".without_trailing_zeros()
+}
+
+pub fn show_interval(ruler: Ruler, ticks: Interval, precision: Precision) -> Text {
+  show_range(ticks, end => show_fraction(ruler, end, precision))
+}
+
+pub fn show_range(ticks: Interval, show_end: fn(Fraction) -> Text) -> Text {
+  if ticks.high.is_at_most(ticks.low) { return "only {show_end(ticks.low)}" }
+  "{show_end(ticks.low)} to {show_end(ticks.high)}"
+}
+
 // Returns the nearest count of the last place, so 7.0568 to three places is 7057. A half rounds up.
-pub fn round(ticks: Fraction, places: Size) -> i128 {
+fn round(ticks: Fraction, places: Size) -> i128 {
   claim is_nearest(result, 1, ticks.numerator * 10.pow(places), ticks.denominator * ticks_per_unit)
 
   width = i128(ticks.denominator) * ticks_per_unit
