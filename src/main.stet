@@ -1,15 +1,8 @@
 // equal-steps [--layout N] [--list N] [--remedies] [--tape] [FILE]
 import cli
 import io
-import tasks
-import ./advice
-import ./conflicts
-import ./explanation
+import ./answers { Failure, Request, advice_within, answer_within }
 import ./fraction { Positive }
-import ./layouts
-import ./remedies
-import ./report
-import ./rounding { Style }
 import ./stair_file
 import ./stairs { Stair }
 
@@ -49,9 +42,6 @@ data Options {
 
 Options is cli.Cli { file as "FILE" }
 
-// The ways that a run can fail. Each one holds the message for the user.
-type Failure = no_layout(Text) | bad_input(Text) | unfinished(Text)
-
 table exit_code(failure: Failure) -> u8 {
   :no_layout(_)  => 1
   :bad_input(_)  => 2
@@ -62,48 +52,6 @@ fn read_stair(file: cli.File?) -> Stair {
   bytes = io.reader_or_stdin(file?.path()).read_all() catch e { fail Failure.bad_input("{e}") }
   text = bytes.utf8() else fail Failure.bad_input("the input isn't UTF-8 text")
   stair_file.parse(text) catch mistake { fail Failure.bad_input(mistake.describe()) }
-}
-
-fn answer(stair: Stair, number: Positive, max_rows: Size, style: Style) -> Text {
-  // The search could use up its memory before it reached a flight that can never be built.
-  workable = if conflicts.any_fails_alone(stair) { [] } else { layouts.solve(stair) }
-  if workable.is_empty() {
-    fail Failure.no_layout(explanation.explain(stair, conflicts.diagnose(stair), style))
-  }
-
-  chosen = workable.get(number - 1)
-    else fail Failure.bad_input("there's no layout {number}: the last is {workable.size}")
-  precision = style.usual_precision
-  summary = report.summary(stair, workable, max_rows, precision)
-  "{summary}\n{report.details(stair, chosen, number, precision)}"
-}
-
-fn answer_within(
-  memory: Size,
-  stair: Stair,
-  number: Positive,
-  max_rows: Size,
-  style: Style,
-) -> Text {
-  within_memory(memory, () => answer(stair, number, max_rows, style)) else fail Failure.unfinished(
-    "there are too many counts of steps to try: allow less packing, or narrow the rise"
-  )
-}
-
-fn advice_within(memory: Size, stair: Stair) -> Text {
-  within_memory(memory, () => advice.advise(stair, remedies.find(stair)))
-    else fail Failure.unfinished(
-      "the search for remedies couldn't finish: there are too many counts of steps to try"
-    )
-}
-
-// Each landing that may be packed by more than a step multiplies the counts to try, so a short file
-// could otherwise take all of the machine's memory. Returns none if the work needs more.
-fn within_memory(memory: Size, work: concurrent fn() -> Text fails Failure) -> Text? {
-  tasks.isolated(limits: tasks.Limits { memory }, work) catch tasks.StopReport(stop) {
-    if stop.reason is not :memory { panic("the search was stopped: {stop}") }
-    return none
-  }
 }
 
 fn print_output(output: Str) {
@@ -124,10 +72,13 @@ fn complain(failure: Failure) -> u8 {
 
 fn run(options: Options) -> u8 {
   stair = read_stair(options.file)
-  style: Style = if options.tape { :tape } else { :decimals }
-  output = answer_within(
-    max_memory, stair, options.layout, options.list, style,
-  ) catch :no_layout(reason) {
+  request = Request {
+    layout: options.layout,
+    max_rows: options.list,
+    style: if options.tape { :tape } else { :decimals },
+  }
+
+  output = answer_within(max_memory, stair, request) catch :no_layout(reason) {
     if not options.remedies { fail Failure.no_layout("{reason}\nTry --remedies.") }
 
     // The reason comes first, so that it's given even if the search for remedies can't finish.

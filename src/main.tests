@@ -1,6 +1,7 @@
 // These tests run the real main on a simulated machine.
 import random
 import sim
+import tasks
 import server/scenarios { CommandResult, run_command, write_file }
 import ./drawn
 import ./full_model
@@ -13,6 +14,8 @@ const porch: Str = embed "../examples/porch.stair"
 const porch_output: Str = embed "../examples/porch.out"
 const tower: Str = embed "../examples/tower.stair"
 const tower_output: Str = embed "../examples/tower.out"
+
+const usual_request = Request { layout: 1, max_rows: 10, style: :decimals }
 
 fn with_tool(scene: fn()) {
   scenarios.run(main, autostart: false, files: [("house", house)], scene)
@@ -338,7 +341,7 @@ test "a damaged file is answered or refused, and never crashes" (position: u16, 
   if new_byte is some(byte) { input[index] = byte } else { input.truncate(index) }
 
   stair = stair_file.parse(input.utf8_lossy()) catch _ { return }
-  output = answer(stair, 1, 10, :decimals) catch :no_layout(_) { return }
+  output = answers.answer(stair, usual_request) catch :no_layout(_) { return }
   expect output.contains("Marks, to the nearest")
 }
 
@@ -346,7 +349,7 @@ test "a stair with more layouts than memory holds is stopped with advice" {
   sim.allow_panics(1)
   levels = List.filled_by(20, level => "height {level * 1700}, pack 500")
   stair = samples.roomy_stair(levels.map(level => level[..]))
-  expect answer_within(1 << 22, stair, 1, 10, :decimals) fails :unfinished(
+  expect answer_within(1 << 22, stair, usual_request) fails :unfinished(
     "there are too many counts of steps to try: allow less packing, or narrow the rise"
   )
 }
@@ -367,7 +370,7 @@ fn with_loose_flights(stair: Stair) -> Stair {
 
 test "a flight that can't be built is named, however many ways there are to reach it" {
   stair = with_loose_flights(samples.roomy_stair(["height 0", "height 100"]))
-  expect answer_within(1 << 22, stair, 1, 10, :decimals) fails :no_layout("""
+  expect answer_within(1 << 22, stair, usual_request) fails :no_layout("""
     no layout works.
 
     Flight 'F0' has no whole count of steps with a rise of 150 to 190.
@@ -382,7 +385,7 @@ test "flights that fail on their own are named in little memory, whatever is bel
   failing = alone.filter(single => not full_model.can_build(single, [0]))
   if failing.is_empty() or full_model.comfortable(alone[0]) is none { return }
 
-  _ = answer_within(1 << 20, stair, 1, 10, :decimals) catch :no_layout(message) {
+  _ = answer_within(1 << 20, stair, usual_request) catch :no_layout(message) {
     named = message.split_text("Flight '")[1..].map(reason => "{reason.cut('\'').0}")
     expect named == failing.map(single => single.flights[0].name)
     return
@@ -393,7 +396,7 @@ test "flights that fail on their own are named in little memory, whatever is bel
 
 test "flights that disagree are named, however many ways there are to reach them" {
   stair = with_loose_flights(samples.roomy_stair(["height 0", "height 320", "height 680"]))
-  message = answer_within(1 << 22, stair, 1, 10, :decimals) catch :no_layout(reason) { reason }
+  message = answer_within(1 << 22, stair, usual_request) catch :no_layout(reason) { reason }
   expect message.starts_with("no layout works: flights 'F0' and 'F1' disagree.")
 }
 
@@ -410,7 +413,12 @@ test "a search for remedies is stopped if a mended stair has more layouts than m
 fn quick_answer(stair: Stair) -> Text {
   output = tasks.isolated(
     limits: tasks.Limits { cpu: :total(200ms) },
-    () => answer(stair, 1, 1, :decimals) catch :no_layout(message) { message },
+    () => answers.answer(stair, Request {
+      ..usual_request,
+      max_rows: 1,
+    }) catch :no_layout(message) {
+      message
+    },
   ) catch tasks.StopReport(stop) {
     panic("{stop}")
   }
