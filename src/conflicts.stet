@@ -1,7 +1,7 @@
 // Finds out why a stair has no layout.
 part conflict_terms, proofs/conflicts
 
-import ./agreement { can_build, can_build_at }
+import ./agreement { can_build, can_build_at, can_build_whole }
 import ./fraction { Fraction, Interval, Positive }
 import ./layouts
 import ./rise_ranges { comfortable_rises, is_comfortable_rise, joins, rises_between }
@@ -23,7 +23,7 @@ pub type Reason =
   | too_long(steps: Int, least_length: Int)    // The length is rounded up to a tick.
 
 pub fn diagnose(stair: Stair) -> Conflict {
-  proved require not can_build(stair, range_list(0, stair.flights.size))
+  proved require not can_build_whole(stair)
 
   // The limits are blamed just when no rise is comfortable.
   claim (result is :limits) == every rise: Fraction { not is_comfortable_rise(stair.limits, rise) }
@@ -86,7 +86,7 @@ pub fn diagnose(stair: Stair) -> Conflict {
 
 pub fn any_fails_alone(stair: Stair) -> Bool {
   claim result == any flight in 0..stair.flights.size { not can_build(stair, [flight]) }
-  claim if result { not can_build(stair, range_list(0, stair.flights.size)) }
+  claim if result { not can_build_whole(stair) }
 
   any flight in 0..stair.flights.size { not agree(stair, [flight]) }
 }

@@ -1,12 +1,11 @@
 // Turns each plan into a layout that can be built, by choosing its step height, going and packing.
 part proofs/layouts
 
-import ./agreement
+import ./agreement { Attempt }
 import ./fraction { Fraction, Positive }
-import ./rise_ranges { has_room, joins }
 import ./rules
 import ./search
-import ./stairs { Flight, Limits, Stair }
+import ./stairs { Limits, Stair }
 import ./step_plans { Plan, is_exact, suits }
 
 // A step height is seldom a whole number of ticks. So that nothing is rounded, the lengths here are

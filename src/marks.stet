@@ -1,6 +1,7 @@
 // Works out where to mark each step. No mark is ever worked out from another.
+import ./agreement { flights_add_up }
 import ./fraction { is_nearest }
-import ./layouts { Layout }
+import ./layouts { Layout, as_attempt }
 import ./rules
 import ./stairs { Stair }
 
@@ -28,7 +29,9 @@ pub fn for_flight(stair: Stair, layout: Layout, flight: Size) -> List<Mark> {
       true_structure(stair, layout, flight, tread.step) >= floor
     }
   } by {
-    if flight > 0 { layouts.flights_add_up(stair, layout, 0, flight) }
+    if flight > 0 {
+      flights_add_up(stair, layout.in_ticks(layout.rise), as_attempt(layout), 0, flight)
+    }
   }
 
   List.filled_by(layout.plan.steps_in(flight), index => mark(stair, layout, flight, index + 1))
@@ -76,7 +79,9 @@ fn mark(stair: Stair, layout: Layout, flight: Size, step: Int) -> Mark {
   claim if rules.is_workable(stair, layout) {
     is_true_mark(stair, layout, flight, step - 1, result)
   } by {
-    if flight > 0 { layouts.flights_add_up(stair, layout, 0, flight) }
+    if flight > 0 {
+      flights_add_up(stair, layout.in_ticks(layout.rise), as_attempt(layout), 0, flight)
+    }
   }
 
   is_last = step == layout.plan.steps_in(flight)

@@ -103,7 +103,8 @@ pub proof fn starts_are_near(
     or joins(stair.levels[lower], stair.levels[upper], steps_to[upper] - steps_to[lower], rise)
 }
 
-pub proof fn built_flights_add_up(
+// Since each flight adds up, so do the steps between any two levels.
+pub proof fn flights_add_up(
   stair: Stair,
   rise: Fraction,
   attempt: Attempt,
@@ -122,7 +123,7 @@ pub proof fn built_flights_add_up(
 
   decreases upper
 
-  if lower + 1 < upper { built_flights_add_up(stair, rise, attempt, lower, upper - 1) }
+  if lower + 1 < upper { flights_add_up(stair, rise, attempt, lower, upper - 1) }
 }
 
 proof fn built_flights_join(
@@ -140,10 +141,10 @@ proof fn built_flights_join(
   claim count <= Int.max_value()
 
   prove builds(stair, lower, rise, attempt) and builds(stair, upper - 1, rise, attempt)
-  built_flights_add_up(stair, rise, attempt, lower, upper)
+  flights_add_up(stair, rise, attempt, lower, upper)
 }
 
-pub proof fn fitting_going_has_room(
+proof fn fitting_going_has_room(
   limits: Limits,
   flight: Flight,
   count: Int,
@@ -155,9 +156,10 @@ pub proof fn fitting_going_has_room(
   claim has_room(limits, flight, count, rise) and is_comfortable_rise(limits, rise)
 }
 
-proof fn built_steps_suit(stair: Stair, rise: Fraction, attempt: Attempt) {
+pub proof fn built_steps_suit(stair: Stair, rise: Fraction, attempt: Attempt) {
   require builds_all(stair, rise, attempt)
   claim is_possible(stair, rise)
+  claim if attempt.steps_to.first() == 0 { suits(stair, attempt.steps_to, rise) }
 
   spec steps_to = attempt.steps_to.map(steps => steps - attempt.steps_to[0])
   prove every upper in 1..steps_to.size {

@@ -1,50 +1,16 @@
 // Lemmas that connect the search's test of a step height with the rules for a whole layout.
 part of layouts
 
+// This lets `agreement`'s lemmas serve for a layout too.
+pub spec fn as_attempt(layout: Layout) -> Attempt {
+  Attempt { steps_to: layout.plan.steps_to, packing: layout.packing, going: layout.going }
+}
+
 proof fn workable_layouts_suit(stair: Stair, layout: Layout) {
   require rules.is_workable(stair, layout)
   claim suits(stair, layout.plan.steps_to, layout.in_ticks(layout.rise))
 
-  spec steps_to = layout.plan.steps_to
-  spec rise = layout.in_ticks(layout.rise)
-  prove every upper in 1..steps_to.size {
-    every lower in 0..upper {
-      joins(stair.levels[lower], stair.levels[upper], steps_to[upper] - steps_to[lower], rise)
-    }
-  } by {
-    flights_add_up(stair, layout, lower, upper)
-  }
-
-  prove every upper in 1..steps_to.size {
-    has_room(stair.limits, stair.flights[upper - 1], steps_to[upper] - steps_to[upper - 1], rise)
-  } by {
-    fitting_goings_have_room(
-      stair.limits,
-      stair.flights[upper - 1],
-      steps_to[upper] - steps_to[upper - 1],
-      layout,
-    )
-  }
-}
-
-// Since each flight adds up, so do the steps between any two levels.
-pub proof fn flights_add_up(stair: Stair, layout: Layout, lower: Int, upper: Int) {
-  require rules.is_workable(stair, layout), 0 <= lower < upper < stair.levels.size
-
-  spec count = layout.plan.steps_to[upper] - layout.plan.steps_to[lower]
-  claim count > 0
-  claim stair.levels[lower].lowest() * layout.scale + layout.packing[lower] + count * layout.rise
-    == stair.levels[upper].lowest() * layout.scale + layout.packing[upper]
-
-  decreases upper
-
-  if lower + 1 < upper { flights_add_up(stair, layout, lower, upper - 1) }
-}
-
-proof fn fitting_goings_have_room(limits: Limits, flight: Flight, count: Int, layout: Layout) {
-  require count >= 1, rules.is_comfortable(limits, layout)
-  require (count - 1) * layout.going <= flight.length * layout.scale
-  claim has_room(limits, flight, count, layout.in_ticks(layout.rise))
+  agreement.built_steps_suit(stair, layout.in_ticks(layout.rise), as_attempt(layout))
 }
 
 // Whether the lowest `flight_count` flights have room for this going.
