@@ -85,7 +85,8 @@ pub spec fn meets_stride(limits: Limits, rise: Fraction) -> Bool {
   limits.stride is none or any going: Going { makes_up_stride(limits, rise, going) }
 }
 
-// It's over the rise's denominator.
+// A going, over the rise's denominator. `any going: Int` would try only those that fit in 64 bits,
+// and so could miss the one that makes up the stride. An Int in `spec data` has no such limit.
 pub spec data Going { parts: Int }
 
 pub spec fn makes_up_stride(limits: Limits, rise: Fraction, going: Going) -> Bool {
