@@ -37,7 +37,7 @@ pub spec fn builds(stair: Stair, flight: Int, rise: Fraction, attempt: Attempt) 
   count = attempt.steps_to[flight + 1] - attempt.steps_to[flight]
   foot = stair.levels[flight]
   head = stair.levels[flight + 1]
-  is_comfortable(stair.limits, rise, attempt.going)
+  is_comfortable_step(stair.limits, rise, attempt.going)
     and 0 <= attempt.packing[flight] <= foot.max_packing * scale
     and 0 <= attempt.packing[flight + 1] <= head.max_packing * scale
     and (foot.height + foot.finish) * scale + attempt.packing[flight] + count * rise.numerator
@@ -46,7 +46,8 @@ pub spec fn builds(stair: Stair, flight: Int, rise: Fraction, attempt: Attempt) 
     and is_within(stair.limits.steps, count, 1)
 }
 
-pub spec fn is_comfortable(limits: Limits, rise: Fraction, going: Int) -> Bool {
+// The going is over the rise's denominator.
+pub spec fn is_comfortable_step(limits: Limits, rise: Fraction, going: Int) -> Bool {
   is_within(limits.rise, rise.numerator, rise.denominator)
     and is_within(limits.going, going, rise.denominator)
     and if limits.stride is some(stride) {

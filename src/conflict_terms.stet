@@ -36,10 +36,10 @@ pub spec fn is_true_reason(stair: Stair, flight: Int, reason: Reason) -> Bool {
 pub spec fn works_in(stair: Stair, flight: Int, count: Int, rise: Fraction, length: Int) -> Bool {
   climbs(stair, flight, count, rise)
     and stair.limits.steps.least <= count <= stair.limits.steps.most
-    and fits(stair, count, rise, length)
+    and fits_in_length(stair, count, rise, length)
 }
 
-pub spec fn fits(stair: Stair, count: Int, rise: Fraction, length: Int) -> Bool {
+pub spec fn fits_in_length(stair: Stair, count: Int, rise: Fraction, length: Int) -> Bool {
   (count - 1) * agreement.shortest_going(stair.limits, rise) <= length * rise.denominator
 }
 

@@ -208,13 +208,13 @@ fn comfortable_counts(stair: Stair, flight: Size) -> (Positive, Size) {
 fn least_length(stair: Stair, flight: Size, steps: Positive) -> Int {
   proved require flight < stair.flights.size and can_climb(stair, flight, steps)
   claim any rise: Fraction {
-    climbs(stair, flight, steps, rise) and fits(stair, steps, rise, result)
+    climbs(stair, flight, steps, rise) and fits_in_length(stair, steps, rise, result)
   }
 
   claim every count: Positive {
     every rise: Fraction {
       if count >= steps and climbs(stair, flight, count, rise) {
-        not fits(stair, count, rise, result - 1)
+        not fits_in_length(stair, count, rise, result - 1)
       }
     }
   }
@@ -229,7 +229,7 @@ fn least_length(stair: Stair, flight: Size, steps: Positive) -> Int {
   prove every count: Positive {
     every rise: Fraction {
       if count >= steps and climbs(stair, flight, count, rise) {
-        not fits(stair, count, rise, length - 1)
+        not fits_in_length(stair, count, rise, length - 1)
       }
     }
   } by {

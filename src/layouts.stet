@@ -127,15 +127,15 @@ fn choose_packing(stair: Stair, plan: Plan, rise: Fraction) -> List<Int> {
 // down to a whole graduation where the limits allow, since that's easier to set out.
 fn choose_going(stair: Stair, plan: Plan, rise: Fraction) -> Int {
   proved require plan.steps_to.size == stair.levels.size and suits(stair, plan.steps_to, rise)
-  claim agreement.is_comfortable(stair.limits, rise, result)
-  claim fits(stair, plan, stair.flights.size, result, rise.denominator)
+  claim agreement.is_comfortable_step(stair.limits, rise, result)
+  claim flights_have_room(stair, plan, stair.flights.size, result, rise.denominator)
 
   scale = rise.denominator
   (shortest, longest) = comfortable_goings(stair.limits, rise)
-  prove fits(stair, plan, stair.flights.size, shortest, scale)
+  prove flights_have_room(stair, plan, stair.flights.size, shortest, scale)
   var going = (shortest + longest) / 2
   for index, flight in stair.flights {
-    invariant 0 <= going <= longest and fits(stair, plan, index, going, scale)
+    invariant 0 <= going <= longest and flights_have_room(stair, plan, index, going, scale)
 
     goings = plan.steps_in(index) - 1
     if goings == 0 { continue }

@@ -6,8 +6,8 @@ import ./changes { Amounts, Change }
 import ./feasibility
 import ./fraction { Fraction, Positive }
 import ./remedy_rules {
-  are_allowed, can_be_mended, graduations, is_changed, is_least, is_of_kind, is_of_stair, is_within,
-  may_make, mends,
+  are_allowed, can_be_mended, graduations, is_changed, is_least, is_of_kind, is_of_stair,
+  is_no_more_than, may_make, mends,
 }
 import ./stairs { Bounds, Level, Stair }
 
@@ -107,7 +107,7 @@ fn least_remedy(stair: Stair, kind: Kind) -> Amounts? {
   proof bounds_hold_every_remedy(stair, kind, allowed)
   var remedy = try reduce(stair, allowed, possible)
   for index, change in possible {
-    invariant mends(stair, remedy) and is_within(remedy, allowed)
+    invariant mends(stair, remedy) and is_no_more_than(remedy, allowed)
     invariant every done in possible[..index] { is_least(stair, remedy, done) }
 
     remedy = reduce(stair, remedy, [change]) else panic("it worked before it was reduced")
@@ -135,7 +135,7 @@ fn most_of_each(stair: Stair, possible: [Change]) -> Amounts {
 // layout even with no cap.
 fn reduce(stair: Stair, amounts: Amounts, chosen: [Change]) -> Amounts? {
   claim if result is none { none_within_mends(stair, amounts) }
-  claim if result is some(reduced) { mends(stair, reduced) and is_within(reduced, amounts) }
+  claim if result is some(reduced) { mends(stair, reduced) and is_no_more_than(reduced, amounts) }
   claim if result is some(reduced) and chosen.size == 1 { is_least(stair, reduced, chosen[0]) }
 
   most = chosen.map(change => amounts.get(change) else 0).max() else 0

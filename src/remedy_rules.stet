@@ -54,14 +54,15 @@ pub spec fn mends(stair: Stair, amounts: Amounts) -> Bool {
   }
 }
 
-pub spec fn is_within(less: Amounts, more: Amounts) -> Bool {
+// No change goes further in `less` than it does in `more`.
+pub spec fn is_no_more_than(less: Amounts, more: Amounts) -> Bool {
   every change: Change { graduations(less, change) <= graduations(more, change) }
 }
 
 // This change can't go less far, whether or not the others do.
 pub spec fn is_least(stair: Stair, remedy: Amounts, change: Change) -> Bool {
   every less: Amounts {
-    if is_within(less, remedy) and graduations(less, change) < graduations(remedy, change) {
+    if is_no_more_than(less, remedy) and graduations(less, change) < graduations(remedy, change) {
       not mends(stair, less)
     }
   }

@@ -7,7 +7,7 @@ pub spec fn is_workable(stair: Stair, layout: Layout) -> Bool {
   steps_to.size == stair.levels.size
     and layout.packing.size == stair.levels.size
     and steps_to[0] == 0
-    and is_comfortable(stair.limits, layout)
+    and is_comfortable_layout(stair.limits, layout)
     // No level is cut down, or packed by more than it may be.
     and (every i, level in stair.levels {
       0 <= layout.packing[i] <= level.max_packing * layout.scale
@@ -25,7 +25,7 @@ pub spec fn is_workable(stair: Stair, layout: Layout) -> Bool {
     }
 }
 
-pub spec fn is_comfortable(limits: Limits, layout: Layout) -> Bool {
+pub spec fn is_comfortable_layout(limits: Limits, layout: Layout) -> Bool {
   is_within(limits.rise, layout.rise, layout.scale)
     and is_within(limits.going, layout.going, layout.scale)
     and if limits.stride is some(stride) {

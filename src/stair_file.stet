@@ -82,6 +82,8 @@ fn Draft.add_flight(edit self, take flight: Flight) {
   @flights.push(flight)
 }
 
+// The order of these refusals is a rule. A finish that's too thick is reported only if the file is
+// otherwise sound, and a graduation that's too coarse comes last of all.
 fn Draft.to_stair(self) -> Stair {
   rise = @rise else fail Mistake("the step height needs limits, as in 'rise 150 to 190'")
   going = @going else fail Mistake("the going needs limits, as in 'going 230 to 300'")

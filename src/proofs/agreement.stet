@@ -50,7 +50,7 @@ pub spec fn position_of_max(values: [Int]) -> Int {
 
 pub proof fn shortest_going_serves(limits: Limits, flight: Flight, count: Int, rise: Fraction) {
   require is_comfortable_rise(limits, rise), has_room(limits, flight, count, rise)
-  claim is_comfortable(limits, rise, shortest_going(limits, rise))
+  claim is_comfortable_step(limits, rise, shortest_going(limits, rise))
   claim (count - 1) * shortest_going(limits, rise) <= flight.length * rise.denominator
 }
 
@@ -151,7 +151,7 @@ proof fn fitting_going_has_room(
   rise: Fraction,
   going: Int,
 ) {
-  require count >= 1, is_comfortable(limits, rise, going)
+  require count >= 1, is_comfortable_step(limits, rise, going)
   require (count - 1) * going <= flight.length * rise.denominator
   claim has_room(limits, flight, count, rise) and is_comfortable_rise(limits, rise)
 }

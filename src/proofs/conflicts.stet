@@ -96,8 +96,10 @@ proof fn more_and_lower_steps_are_longer(
   rise: Fraction,
   length: Int,
 ) {
-  require count >= steps, rise.is_at_most(highest), not fits(stair, steps, highest, length)
-  claim not fits(stair, count, rise, length)
+  require count >= steps,
+    rise.is_at_most(highest),
+    not fits_in_length(stair, steps, highest, length)
+  claim not fits_in_length(stair, count, rise, length)
 
   spec going = agreement.shortest_going(stair.limits, rise)
   spec shortest = agreement.shortest_going(stair.limits, highest)
@@ -108,14 +110,14 @@ proof fn too_long_is_true(stair: Stair, flight: Size, steps: Positive, length: I
   require flight < stair.flights.size, not can_build(stair, [flight])
   require stair.limits.steps.least <= steps <= stair.limits.steps.most
   require any rise: Fraction {
-    climbs(stair, flight, steps, rise) and fits(stair, steps, rise, length)
+    climbs(stair, flight, steps, rise) and fits_in_length(stair, steps, rise, length)
   }
 
   claim length > stair.flights[flight].length
 
   prove every rise: Fraction {
     if climbs(stair, flight, steps, rise)
-        and fits(stair, steps, rise, length)
+        and fits_in_length(stair, steps, rise, length)
         and length <= stair.flights[flight].length {
       can_build_at(stair, [flight], rise)
     }

@@ -95,7 +95,7 @@ proof fn same_flight_builds(
   require new.steps_to[new_flight + 1] == attempt.steps_to[flight + 1]
   require new.packing[new_flight] == attempt.packing[flight]
   require new.packing[new_flight + 1] == attempt.packing[flight + 1]
-  require new.going <= attempt.going, is_comfortable(stair.limits, rise, new.going)
+  require new.going <= attempt.going, is_comfortable_step(stair.limits, rise, new.going)
   claim builds(new_stair, new_flight, rise, new)
 }
 

@@ -14,7 +14,13 @@ proof fn workable_layouts_suit(stair: Stair, layout: Layout) {
 }
 
 // Whether the lowest `flight_count` flights have room for this going.
-spec fn fits(stair: Stair, plan: Plan, flight_count: Int, going: Int, scale: Int) -> Bool {
+spec fn flights_have_room(
+  stair: Stair,
+  plan: Plan,
+  flight_count: Int,
+  going: Int,
+  scale: Int,
+) -> Bool {
   flight_count <= stair.flights.size
     and flight_count < plan.steps_to.size
     and every i in 0..flight_count {

@@ -40,7 +40,8 @@ spec fn is_enough(stair: Stair, amounts: Amounts, chosen: [Change], cap: Int) ->
 
 spec fn is_too_little(stair: Stair, amounts: Amounts, chosen: [Change], cap: Int) -> Bool {
   every less: Amounts {
-    if is_within(less, amounts) and (every change in chosen { graduations(less, change) <= cap }) {
+    if is_no_more_than(less, amounts)
+        and (every change in chosen { graduations(less, change) <= cap }) {
       not mends(stair, less)
     }
   }
@@ -48,7 +49,7 @@ spec fn is_too_little(stair: Stair, amounts: Amounts, chosen: [Change], cap: Int
 
 spec fn none_within_mends(stair: Stair, amounts: Amounts) -> Bool {
   every less: Amounts {
-    if is_within(less, amounts) { not mends(stair, less) }
+    if is_no_more_than(less, amounts) { not mends(stair, less) }
   }
 }
 
@@ -71,7 +72,9 @@ spec fn is_wider(tight: Bounds?, loose: Bounds?) -> Bool {
 }
 
 proof fn more_is_looser(stair: Stair, less: Amounts, tight: Stair, more: Amounts, loose: Stair) {
-  require is_within(less, more), is_changed(stair, less, tight), is_changed(stair, more, loose)
+  require is_no_more_than(less, more),
+    is_changed(stair, less, tight),
+    is_changed(stair, more, loose)
   claim is_looser(tight, loose)
 
   prove every change: Change {
@@ -95,7 +98,7 @@ proof fn attempt_carries_over(tight: Stair, loose: Stair, rise: Fraction, attemp
       + (tight.levels[level].lowest() - loose.levels[level].lowest()) * rise.denominator
   )
   spec carried = Attempt { steps_to: attempt.steps_to, packing, going: attempt.going }
-  prove agreement.is_comfortable(loose.limits, rise, attempt.going)
+  prove agreement.is_comfortable_step(loose.limits, rise, attempt.going)
   prove every flight in 0..loose.flights.size {
     agreement.builds(loose, flight, rise, carried)
   } by {
@@ -116,7 +119,7 @@ proof fn attempt_carries_over(tight: Stair, loose: Stair, rise: Fraction, attemp
 }
 
 proof fn more_mends_too(stair: Stair, less: Amounts, more: Amounts, loose: Stair) {
-  require is_within(less, more), mends(stair, less), is_changed(stair, more, loose)
+  require is_no_more_than(less, more), mends(stair, less), is_changed(stair, more, loose)
   claim can_build_whole(loose)
 
   prove every tight: Stair {
@@ -165,7 +168,7 @@ proof fn one_test_decides(
   }
 
   prove every other: Amounts {
-    if is_within(other, less) and mends(stair, other) { can_build_whole(changed) }
+    if is_no_more_than(other, less) and mends(stair, other) { can_build_whole(changed) }
   } by {
     more_mends_too(stair, other, less, changed)
   }
@@ -181,6 +184,6 @@ proof fn bounds_hold_every_remedy(stair: Stair, kind: Kind, most: Amounts) {
   }
 
   claim every amounts: Amounts {
-    is_within(amounts, most) == (is_of_kind(amounts, kind) and are_allowed(stair, amounts))
+    is_no_more_than(amounts, most) == (is_of_kind(amounts, kind) and are_allowed(stair, amounts))
   }
 }
