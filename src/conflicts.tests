@@ -1,7 +1,7 @@
 import ./lengths { ticks_per_unit }
-import ./model
 import ./samples { house_limits, roomy_stair }
 import ./stairs { Bounds }
+import ./tiny_model
 
 fn alone(limits: Str, entries: [Str]) -> Reason {
   :misfits(misfits) = diagnose(samples.stair(limits, entries)) else panic("expected a misfit")
@@ -55,17 +55,17 @@ fn check_reason(take single: Stair, reason: Reason) -> Str {
   match reason {
     :too_long(_, least_length) => {
       single.flights[0].length = least_length
-      expect model.can_build(single, [0])
+      expect tiny_model.can_build(single, [0])
       single.flights[0].length -= 1
-      expect not model.can_build(single, [0])
+      expect not tiny_model.can_build(single, [0])
       "too long"
     }
     :count_not_allowed(fewest, most) => {
       single.flights[0].length = 1000
-      expect not model.can_build(single, [0])
+      expect not tiny_model.can_build(single, [0])
       for count in 1..=4 {
         single.limits.steps = Bounds { least: count, most: count }
-        expect model.can_build(single, [0]) == (fewest <= count <= most)
+        expect tiny_model.can_build(single, [0]) == (fewest <= count <= most)
       }
 
       "count not allowed"
@@ -73,7 +73,7 @@ fn check_reason(take single: Stair, reason: Reason) -> Str {
     :no_climb | :between_counts(_) => {
       single.flights[0].length = 1000
       single.limits.steps = Bounds { least: 1, most: 4 }
-      expect not model.can_build(single, [0])
+      expect not tiny_model.can_build(single, [0])
       "no count"
     }
   }
@@ -83,10 +83,10 @@ fn check_reason(take single: Stair, reason: Reason) -> Str {
 fn check_answer(stair: Stair) -> Str {
   flights = List.filled_by(stair.flights.size, flight => flight)
   is_solved = not layouts.solve(stair).is_empty()
-  expect is_solved == model.can_build(stair, flights)
+  expect is_solved == tiny_model.can_build(stair, flights)
   if is_solved { return "solved" }
 
-  failing = flights.filter(flight => not model.can_build(stair, [flight]))
+  failing = flights.filter(flight => not tiny_model.can_build(stair, [flight]))
   match diagnose(stair) {
     :limits => {
       expect failing == flights
@@ -97,9 +97,9 @@ fn check_answer(stair: Stair) -> Str {
       check_reason(stair.section(failing[0], failing[0]), misfits[0].reason)
     }
     :disagreement(named) => {
-      expect failing.is_empty() and not model.can_build(stair, named)
+      expect failing.is_empty() and not tiny_model.can_build(stair, named)
       for spared in named {
-        expect model.can_build(stair, named.filter(flight => flight != spared))
+        expect tiny_model.can_build(stair, named.filter(flight => flight != spared))
       }
 
       if named.size == 2 { "pair" } else { "group" }
@@ -108,12 +108,12 @@ fn check_answer(stair: Stair) -> Str {
 }
 
 test "answers agree with a model that tries every step height" (seed: u64) {
-  _ = check_answer(model.tiny_stair(seed))
+  _ = check_answer(tiny_model.tiny_stair(seed))
 }
 
 test "the model's stairs reach each kind of answer" {
   var kinds = Set<Text>()
-  for seed in 0..1000 { kinds.add(check_answer(model.tiny_stair(u64(seed)))) }
+  for seed in 0..1000 { kinds.add(check_answer(tiny_model.tiny_stair(u64(seed)))) }
   for kind in ["solved", "pair", "group", "too long", "count not allowed", "no count"] {
     expect kinds.has(kind)
   }

@@ -4,11 +4,11 @@ import ./lengths { Ruler, Unit }
 import ./stairs { Bounds, Flight, Level, Limits, Stair }
 
 // Measures in millimetres, or the same in inches, to a multiple of `grain` ticks.
-data Tape { ticks_per_mm: Int, grain: Int }
+data Grid { ticks_per_mm: Int, grain: Int }
 
-fn Tape.snap(self, ticks: Int) -> Int { ticks.floor_div(@grain) * @grain }
+fn Grid.snap(self, ticks: Int) -> Int { ticks.floor_div(@grain) * @grain }
 
-fn Tape.between(self, least_mm: Int, most_mm: Int, edit rng: Rng) -> Int {
+fn Grid.between(self, least_mm: Int, most_mm: Int, edit rng: Rng) -> Int {
   @snap(rng.between(least_mm * @ticks_per_mm, most_mm * @ticks_per_mm))
 }
 
@@ -16,33 +16,33 @@ fn Tape.between(self, least_mm: Int, most_mm: Int, edit rng: Rng) -> Int {
 pub fn stair(trouble: F64, edit rng: Rng) -> Stair {
   unit = Unit.all[rng.below(2)]
 
-  // A coarse tape makes for ties, and for values that are exactly on a limit.
-  tape = match unit {
-    :millimetres => Tape { ticks_per_mm: 8000, grain: one_of([1, 800, 8000, 80_000], edit rng) }
-    :inches => Tape { ticks_per_mm: 315, grain: one_of([1, 8, 125, 2000], edit rng) }
+  // A coarse grid makes for ties, and for values that are exactly on a limit.
+  grid = match unit {
+    :millimetres => Grid { ticks_per_mm: 8000, grain: one_of([1, 800, 8000, 80_000], edit rng) }
+    :inches => Grid { ticks_per_mm: 315, grain: one_of([1, 8, 125, 2000], edit rng) }
   }
 
-  rise = tape.between(160, 180, edit rng)
+  rise = grid.between(160, 180, edit rng)
   var levels = List<Level>()
   var flights = List<Flight>()
-  var finished = tape.between(-3000, 500, edit rng)
+  var finished = grid.between(-3000, 500, edit rng)
   for index in 0..=rng.between(1, 8) {
     if index > 0 {
       count = rng.between(1, one_of([3, 8, 18], edit rng))
       finished += count * rise
-      going = tape.between(if rng.chance(trouble) { 200 } else { 260 }, 330, edit rng)
-      finish = tape.between(0, 40, edit rng)
+      going = grid.between(if rng.chance(trouble) { 200 } else { 260 }, 330, edit rng)
+      finish = grid.between(0, 40, edit rng)
       flights.push(Flight { name: "Run {index}", length: (count - 1) * going, finish })
     }
 
-    max_packing = tape.between(0, one_of([0, 10, 30, 30, 60, 250], edit rng), edit rng)
-    finish = tape.between(0, if rng.chance(trouble) { 400 } else { 40 }, edit rng)
-    error = if rng.chance(trouble) { tape.between(-80, 80, edit rng) } else { 0 }
+    max_packing = grid.between(0, one_of([0, 10, 30, 30, 60, 250], edit rng), edit rng)
+    finish = grid.between(0, if rng.chance(trouble) { 400 } else { 40 }, edit rng)
+    error = if rng.chance(trouble) { grid.between(-80, 80, edit rng) } else { 0 }
     height = finished
-      - tape.snap(rng.between(0, max_packing))
-      - min(finish, 40 * tape.ticks_per_mm)
+      - grid.snap(rng.between(0, max_packing))
+      - min(finish, 40 * grid.ticks_per_mm)
       + error
-    lowest_allowed = (levels.last()?.height else height - tape.grain) + tape.grain
+    lowest_allowed = (levels.last()?.height else height - grid.grain) + grid.grain
     levels.push(Level {
       name: "Floor {index}",
       height: max(height, lowest_allowed),
@@ -52,7 +52,7 @@ pub fn stair(trouble: F64, edit rng: Rng) -> Stair {
   }
 
   graduation = one_of([1, 125, 500, 800, 4000, 8000], edit rng)
-  comfort = limits(tape, trouble, edit rng)
+  comfort = limits(grid, trouble, edit rng)
   Stair { ruler: ruler_for(comfort, unit, graduation), limits: comfort, levels, flights }
 }
 
@@ -84,12 +84,12 @@ pub fn coarse_stair(edit rng: Rng) -> Stair {
 // Each flight is within a hair of one rise, and often so is a limit on the rise or the stride.
 pub fn close_stair(edit rng: Rng) -> Stair {
   unit = Unit.all[rng.below(2)]
-  tape = Tape {
+  grid = Grid {
     ticks_per_mm: if unit is :inches { 315 } else { 8000 },
     grain: one_of([1, 4, 125], edit rng),
   }
 
-  rise = tape.between(160, 180, edit rng)
+  rise = grid.between(160, 180, edit rng)
   hair = one_of([1, 3, 20, 200], edit rng)
   var levels: List<Level> = [Level { name: "Floor 0", height: 0, max_packing: 0, finish: 0 }]
   var flights = List<Flight>()
@@ -101,8 +101,8 @@ pub fn close_stair(edit rng: Rng) -> Stair {
     flights.push(Flight { name: "Run {index}", length: count * 2 * rise, finish: 0 })
   }
 
-  going = tape.between(220, 250, edit rng)
-  margin = 10 * tape.ticks_per_mm
+  going = grid.between(220, 250, edit rng)
+  margin = 10 * grid.ticks_per_mm
   stride = 2 * rise + going
   limits = Limits {
     rise: Bounds {
@@ -121,19 +121,19 @@ pub fn close_stair(edit rng: Rng) -> Stair {
   Stair { ruler: Ruler { unit, graduation: unit.usual_graduation }, limits, levels, flights }
 }
 
-fn limits(tape: Tape, trouble: F64, edit rng: Rng) -> Limits {
-  stride = tape.between(560, if rng.chance(trouble) { 750 } else { 610 }, edit rng)
+fn limits(grid: Grid, trouble: F64, edit rng: Rng) -> Limits {
+  stride = grid.between(560, if rng.chance(trouble) { 750 } else { 610 }, edit rng)
   Limits {
     rise: Bounds {
-      least: tape.between(140, 160, edit rng),
-      most: tape.between(180, 200, edit rng),
+      least: grid.between(140, 160, edit rng),
+      most: grid.between(180, 200, edit rng),
     },
     going: Bounds {
-      least: tape.between(220, 250, edit rng),
-      most: tape.between(250, 320, edit rng),
+      least: grid.between(220, 250, edit rng),
+      most: grid.between(250, 320, edit rng),
     },
     stride: if rng.chance(0.5) {
-      Bounds { least: stride, most: stride + tape.between(0, one_of([0, 80], edit rng), edit rng) }
+      Bounds { least: stride, most: stride + grid.between(0, one_of([0, 80], edit rng), edit rng) }
     } else {
       none
     },

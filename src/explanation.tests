@@ -1,7 +1,7 @@
 import random { Rng }
 import server/scenarios { run_command }
 import ./drawn
-import ./full_model { Rise, Way }
+import ./full_size_model { Rise, Way }
 import ./main
 import ./paper { Quoted, blanks, exact, range_ends }
 import ./samples { house_limits, roomy_stair }
@@ -141,7 +141,7 @@ fn counts_text(fewest: Int, most: Int) -> Text {
 // The ways to build one flight on its own, if it had this length.
 fn ways_with_length(take stair: Stair, flight: Int, length: Int) -> List<Way> {
   stair.flights[flight].length = length
-  full_model.ways(stair, flight, flight)
+  full_size_model.ways(stair, flight, flight)
 }
 
 const ample_length = 100_000 * 8000
@@ -192,7 +192,7 @@ fn check_no_count(
     return ["no climb"]
   }
 
-  (lowest, highest) = full_model.comfortable(stair) else panic("the limits allow a rise")
+  (lowest, highest) = full_size_model.comfortable(stair) else panic("the limits allow a rise")
   typed = stair.limits.rise
   is_narrowed =
     typed.least * lowest.scale < lowest.parts or highest.parts < typed.most * highest.scale
@@ -249,9 +249,9 @@ fn fault_of(stair: Stair, low: Rise, high: Rise) -> Text {
 // Of the groups that disagree, the one that ends lowest, and so on down.
 fn lowest_group(stair: Stair) -> List<Int> {
   var group = List<Int>()
-  while full_model.can_build(stair, group) {
+  while full_size_model.can_build(stair, group) {
     var others = List<Int>()
-    while full_model.can_build(stair, others + group) { others.push(others.size) }
+    while full_size_model.can_build(stair, others + group) { others.push(others.size) }
     group.insert(0, others.size - 1)
   }
 
@@ -266,7 +266,7 @@ fn check_disagreement(stair: Stair, blocks: [Str], edit quoted: List<Quoted>) ->
 
   var rows = paper.rows(listing, ["Flight", "Steps", "Range of rise"])
   for flight in named {
-    for index, way in full_model.ways(stair, flight, flight) {
+    for index, way in full_size_model.ways(stair, flight, flight) {
       row = rows.remove(0)
       expect row[0] == if index == 0 { stair.flights[flight].name } else { "" }
       expect row[1] == "{way.counts[0]}"
@@ -276,7 +276,7 @@ fn check_disagreement(stair: Stair, blocks: [Str], edit quoted: List<Quoted>) ->
 
   expect rows.is_empty()
 
-  is_about_packing = full_model.can_build_apart(stair, named)
+  is_about_packing = full_size_model.can_build_apart(stair, named)
   expect verdict.trim()
     == if is_about_packing {
       "Where their rises match, they need different packing on a landing that they share."
@@ -313,7 +313,7 @@ fn check_misfits(
 fn check_message(stair: Stair, edit rng: Rng, tape: Bool = false) -> List<Text> {
   flights = List.filled_by(stair.flights.size, flight => flight)
   run = run_command(if tape { "--tape" } else { "" }, input: typist.file(stair, edit rng))
-  if full_model.can_build(stair, flights) {
+  if full_size_model.can_build(stair, flights) {
     expect run.exit_code == 0
     return []
   }
@@ -321,13 +321,13 @@ fn check_message(stair: Stair, edit rng: Rng, tape: Bool = false) -> List<Text> 
   expect run.exit_code == 1 and run.stdout == ""
   reason = run.stderr.strip_suffix("Try --remedies.\n") else panic("{run.stderr}")
   message = blanks(reason, "equal-steps: _")[0]
-  if full_model.comfortable(stair) is none {
+  if full_size_model.comfortable(stair) is none {
     expect message == "no layout works: no rise and going within your limits make up the stride.\n"
     return ["limits"]
   }
 
   blocks = message.split_text("\n\n")
-  failing = flights.filter(flight => not full_model.can_build(stair, [flight]))
+  failing = flights.filter(flight => not full_size_model.can_build(stair, [flight]))
   var quoted = List<Quoted>()
   kinds = if failing.is_empty() {
     check_disagreement(stair, blocks, edit quoted)

@@ -1,28 +1,28 @@
 import random
 import ./drawn
-import ./full_model
-import ./model
+import ./full_size_model
 import ./samples { roomy_stair }
 import ./search
+import ./tiny_model
 
 fn all_flights(stair: Stair) -> List<Int> { List.filled_by(stair.flights.size, flight => flight) }
 
 test "it agrees with a model that tries every step height" (seed: u64) {
-  stair = model.tiny_stair(seed)
-  expect has_layout(stair) == model.can_build(stair, all_flights(stair))
+  stair = tiny_model.tiny_stair(seed)
+  expect has_layout(stair) == tiny_model.can_build(stair, all_flights(stair))
 }
 
 test "it agrees with the slow solver on stairs of a real size" (seed: u64) {
   var rng = random.new(seed)
   stair = if rng.chance(0.7) { drawn.stair(0.15, edit rng) } else { drawn.close_stair(edit rng) }
-  expect has_layout(stair) == full_model.can_build(stair, all_flights(stair))
+  expect has_layout(stair) == full_size_model.can_build(stair, all_flights(stair))
 }
 
 // Every plan for the lower flights that's a start of a layout can be finished, and no other.
 test "looking ahead agrees with the slow solver" (seed: u64) {
   var rng = random.new(seed)
   stair = drawn.stair(0.05, edit rng)
-  whole = full_model.ways(stair, 0, stair.flights.size - 1)
+  whole = full_size_model.ways(stair, 0, stair.flights.size - 1)
   ahead = look_ahead(stair)
   for last in 0..stair.flights.size - 1 {
     for plan in search.plans(stair.section(0, last)) {

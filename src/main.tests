@@ -4,7 +4,7 @@ import sim
 import tasks
 import server/scenarios { CommandResult, run_command, write_file }
 import ./drawn
-import ./full_model
+import ./full_size_model
 import ./samples
 import ./stairs { Flight, Level }
 
@@ -382,8 +382,8 @@ test "flights that fail on their own are named in little memory, whatever is bel
   var rng = random.new(seed)
   stair = with_loose_flights(drawn.stair(0.3, edit rng))
   alone = List.filled_by(stair.flights.size, flight => stair.section(flight, flight))
-  failing = alone.filter(single => not full_model.can_build(single, [0]))
-  if failing.is_empty() or full_model.comfortable(alone[0]) is none { return }
+  failing = alone.filter(single => not full_size_model.can_build(single, [0]))
+  if failing.is_empty() or full_size_model.comfortable(alone[0]) is none { return }
 
   _ = answer_within(1 << 20, stair, usual_request) catch :no_layout(message) {
     named = message.split_text("Flight '")[1..].map(reason => "{reason.cut('\'').0}")

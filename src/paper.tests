@@ -1,5 +1,5 @@
 // Reads what the command printed, as the builder does.
-import ./full_model { Rise }
+import ./full_size_model { Rise }
 import ./lengths { Ruler }
 import ./numerals
 

@@ -1,6 +1,7 @@
-// A slow search for remedies, written from the ticket's words. It shares no code with the real one.
-// It tries each amount in turn, and asks full_model.tests whether the changed stair can be built.
-import ./full_model
+// A slow search for remedies, which follows README.md and NOTES.md. It shares no code with the real
+// one. It tries each amount in turn, and asks full_size_model.tests whether the changed stair can
+// be built.
+import ./full_size_model
 import ./stairs { Bounds, Stair }
 
 const largest = 1_000_000 * 8000
@@ -32,7 +33,7 @@ pub fn mended(stair: Stair) -> List<Mended> {
 }
 
 pub fn can_build(stair: Stair) -> Bool {
-  full_model.can_build(stair, List.filled_by(stair.flights.size, flight => flight))
+  full_size_model.can_build(stair, List.filled_by(stair.flights.size, flight => flight))
 }
 
 // Adds a graduation at a time, until the stair can be built or `change` says that's too far.

@@ -2,7 +2,7 @@
 import random
 import server/scenarios { run_command }
 import ./drawn
-import ./full_model { Offer, Rise }
+import ./full_size_model { Offer, Rise }
 import ./main
 import ./numerals
 import ./paper { Figure, blanks, exact, figure, shows }
@@ -208,7 +208,7 @@ fn on_tape(stair: Stair, offer: Offer, parts: Int) -> Text {
 fn check_tables(seed: u64) -> List<Text> {
   var rng = random.new(seed)
   stair = drawn.stair(0.02, edit rng)
-  offers = full_model.offers(stair)
+  offers = full_size_model.offers(stair)
   number = rng.between(1, max(offers.size, 1))
   max_rows = rng.between(0, offers.size + 2)
   file = typist.file(stair, edit rng)

@@ -1,5 +1,5 @@
 import random
-import ./full_model { Rise }
+import ./full_size_model { Rise }
 import ./lengths { Height, PositiveLength, Unit }
 import ./paper { Quoted }
 

@@ -3,7 +3,7 @@ import random { Rng }
 import tasks
 import ./advice
 import ./conflicts
-import ./full_model
+import ./full_size_model
 import ./layouts
 import ./remedies
 import ./samples
@@ -98,7 +98,8 @@ fn check_short_flight(seed: u64) -> Int {
   rise = rng.between(185, 210)
   stair = tower_with_short_flight(rise, edit rng)
   high = Bounds { least: rise * 8000, most: stair.limits.rise.most }
-  ways = full_model.ways(Stair { ..stair, limits: Limits { ..stair.limits, rise: high } }, 0, 19)
+  ways =
+    full_size_model.ways(Stair { ..stair, limits: Limits { ..stair.limits, rise: high } }, 0, 19)
   check_tower(stair, ways.map(way => way.counts))
   ways.size
 }

@@ -1,6 +1,6 @@
 // A slow solver for stairs of a real size, written from README.md and NOTES.md. It shares no code
-// with the real one. Where model.tests tries every step height, this tries those at which some
-// limit is just met, since any range of workable heights starts and ends at one of them.
+// with the real one. Where tiny_model.tests tries every step height, this tries those at which
+// some limit is just met, since any range of workable heights starts and ends at one of them.
 import ./stairs { Stair }
 
 // `parts / scale` ticks.
