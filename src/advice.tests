@@ -2,14 +2,12 @@
 import random
 import server/scenarios { run_command }
 import ./drawn
-import ./main
 import ./paper { blanks, exact }
 import ./remedy_model
 import ./stair_file
 import ./stairs { Bounds }
+import ./tool { with_tool }
 import ./typist
-
-fn with_tool(scene: fn()) { scenarios.run(main.main, autostart: false, scene) }
 
 fn expect_advice(input: Str, expected: Str) {
   with_tool(() => {

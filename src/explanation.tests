@@ -2,10 +2,10 @@ import random { Rng }
 import server/scenarios { run_command }
 import ./drawn
 import ./full_size_model { Rise, Way }
-import ./main
 import ./paper { Quoted, blanks, exact, range_ends }
 import ./samples { house_limits, roomy_stair }
 import ./stairs { Bounds, Limits }
+import ./tool { with_tool }
 import ./typist
 
 fn explained(stair: Stair) -> Text { explain(stair, conflicts.diagnose(stair), :decimals) }
@@ -359,11 +359,11 @@ fn check_close_failure(seed: u64) -> List<Text> {
 }
 
 test "every name, count and range in a failure is true of the stair" (seed: u64) with scenarios {
-  scenarios.run(main.main, autostart: false, () => { _ = check_failure(seed) })
+  with_tool(() => { _ = check_failure(seed) })
 }
 
 test "the drawn stairs reach each kind of failure" with scenarios {
-  scenarios.run(main.main, autostart: false, () => {
+  with_tool(() => {
     var seen = Set<Text>()
     for seed in 0..1000 { seen.extend(check_failure(u64(seed))) }
     reasons = ["limits", "no climb", "between counts", "count not allowed", "too long"]
@@ -378,11 +378,11 @@ test "the drawn stairs reach each kind of failure" with scenarios {
 
 test "close rises look different, in their true order, with the fewest places" (seed: u64)
     with scenarios {
-  scenarios.run(main.main, autostart: false, () => { _ = check_close_failure(seed) })
+  with_tool(() => { _ = check_close_failure(seed) })
 }
 
 test "the close stairs reach each count of places" with scenarios {
-  scenarios.run(main.main, autostart: false, () => {
+  with_tool(() => {
     var seen = Set<Text>()
     for seed in 0..500 { seen.extend(check_close_failure(u64(seed))) }
     for places in 3..=6 {
@@ -402,11 +402,11 @@ fn check_taped_failure(seed: u64) -> List<Text> {
 
 test "with --tape, a failure says the same, in graduations unless two rises share one" (seed: u64)
     with scenarios {
-  scenarios.run(main.main, autostart: false, () => { _ = check_taped_failure(seed) })
+  with_tool(() => { _ = check_taped_failure(seed) })
 }
 
 test "the drawn stairs reach each way of giving rises with --tape" with scenarios {
-  scenarios.run(main.main, autostart: false, () => {
+  with_tool(() => {
     var seen = Set<Text>()
     for seed in 0..500 { seen.extend(check_taped_failure(u64(seed))) }
     expect seen.has("too long")

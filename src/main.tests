@@ -5,21 +5,15 @@ import tasks
 import server/scenarios { CommandResult, run_command, write_file }
 import ./drawn
 import ./full_size_model
-import ./samples
+import ./samples { house, house_limits, one_flight, porch, tower }
 import ./stairs { Flight, Level }
+import ./tool { with_tool }
 
-const house: Str = embed "../examples/house.stair"
 const house_output: Str = embed "../examples/house.out"
-const porch: Str = embed "../examples/porch.stair"
 const porch_output: Str = embed "../examples/porch.out"
-const tower: Str = embed "../examples/tower.stair"
 const tower_output: Str = embed "../examples/tower.out"
 
 const usual_request = Request { layout: 1, max_rows: 10, style: :decimals }
-
-fn with_tool(scene: fn()) {
-  scenarios.run(main, autostart: false, files: [("house", house)], scene)
-}
 
 fn refusal(code: u8, message: Str) -> CommandResult {
   CommandResult { exit_code: code, stderr: "equal-steps: {message}\n" }
@@ -202,14 +196,14 @@ test "--remedies changes no layout and no refusal" with scenarios {
       expect run_command("{args} --remedies") == run_command(args)
     }
 
-    input = one_flight("height 0", "finish 0", "height 700")
+    input = one_flight(house_limits, "1000", "700")
     expect run_command("--remedies", input: input) == run_command("", input: input)
   })
 }
 
 test "--list and --layout don't affect remedies" with scenarios {
   with_tool(() => {
-    input = one_flight("height 0", "finish 0", "height 1000")
+    input = one_flight(house_limits, "1000", "1000")
     plain = run_command("--remedies", input: input)
     expect plain.exit_code == 1 and plain.stdout.contains("\n2. ")
     expect run_command("--remedies --list 0 --layout 9", input: input) == plain
@@ -243,19 +237,9 @@ test "a slip in a number is reported before marks that are too coarse" with scen
   })
 }
 
-fn one_flight(hall: Str, flight: Str, top: Str) -> Text {
-  """
-    rise 150 to 190
-    going 230 to 300
-    level Hall: {hall}
-    flight Main: length 1000, {flight}
-    level Top: {top}
-    """
-}
-
 test "a tread that's thicker than the lowest rise is refused" with scenarios {
   with_tool(() => {
-    expect run_command("", input: one_flight("height 0", "finish 250", "height 700"))
+    expect run_command("", input: one_flight(house_limits, "1000, finish 250", "700"))
       == refusal(2, "flight 'Main' has a finish of 250, which is thicker than the lowest rise, 150")
   })
 }
@@ -280,7 +264,7 @@ test "a thick finish is refused on a flight of one step, and above the rise line
 
 test "a tread can be as thick as the lowest rise" with scenarios {
   with_tool(() => {
-    run = run_command("", input: one_flight("height 0", "finish 150", "height 600"))
+    run = run_command("", input: one_flight(house_limits, "1000, finish 150", "600"))
     expect run.exit_code == 0 and run.stdout.ends_with("""
       Flight  Step  Structure  Finished  Along
       Main       1          0       150      0
@@ -294,7 +278,7 @@ test "a tread can be as thick as the lowest rise" with scenarios {
 
 test "a level's finish can be thicker than any rise" with scenarios {
   with_tool(() => {
-    input = one_flight("height 0, finish 200", "finish 25", "height 700, finish 200")
+    input = one_flight(house_limits, "1000, finish 25", "700, finish 200", hall: "0, finish 200")
     run = run_command("", input: input)
     expect run.exit_code == 0 and run.stdout.ends_with("""
       Flight  Step  Structure  Finished  Along
@@ -322,7 +306,7 @@ test "marks that are too coarse are refused, whether they're typed or left out" 
 
 test "a graduation can be exactly a tenth of the highest rise" with scenarios {
   with_tool(() => {
-    input = one_flight("height 0", "finish 0", "height 510")
+    input = one_flight(house_limits, "1000", "510")
     run = run_command("", input: "{input}\nmarks 19")
     expect run.exit_code == 0 and run.stdout.ends_with("""
       Flight  Step  Structure  Finished  Along
@@ -402,8 +386,7 @@ test "flights that disagree are named, however many ways there are to reach them
 
 test "a search for remedies is stopped if a mended stair has more layouts than memory holds" {
   sim.allow_panics(1)
-  stair =
-    with_loose_flights(samples.stair(samples.house_limits, ["height 0", "length 0", "height 340"]))
+  stair = with_loose_flights(samples.stair(house_limits, ["height 0", "length 0", "height 340"]))
   expect advice_within(1 << 22, stair) fails :unfinished(
     "the search for remedies couldn't finish: there are too many counts of steps to try"
   )
@@ -477,7 +460,7 @@ test "the remedies for a tower of twenty flights are found quickly" (seed: u64) 
     entries += ["length {rng.between(2200, 3000)}", "height {height}, pack {packing}"]
   }
 
-  stair = samples.stair(samples.house_limits, entries.map(entry => entry[..]))
+  stair = samples.stair(house_limits, entries.map(entry => entry[..]))
   output = tasks.isolated(
     limits: tasks.Limits { cpu: :total(1s) },
     () => advice_within(1 << 24, stair),

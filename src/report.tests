@@ -3,10 +3,10 @@ import random
 import server/scenarios { run_command }
 import ./drawn
 import ./full_size_model { Offer, Rise }
-import ./main
 import ./numerals
 import ./paper { Figure, blanks, exact, figure, shows }
 import ./stairs { Bounds }
+import ./tool { with_tool }
 import ./typist
 
 // The part of the output that's about one layout.
@@ -246,11 +246,11 @@ fn check_tables(seed: u64) -> List<Text> {
 
 test "the tables add up, keep to the limits and are of the layout asked for" (seed: u64)
     with scenarios {
-  scenarios.run(main.main, autostart: false, () => { _ = check_tables(seed) })
+  with_tool(() => { _ = check_tables(seed) })
 }
 
 test "the drawn stairs reach each kind of table" with scenarios {
-  scenarios.run(main.main, autostart: false, () => {
+  with_tool(() => {
     var seen = Set<Text>()
     for seed in 0..300 { seen.extend(check_tables(u64(seed))) }
     for note in ["unlisted layout", "rounded going", "packed bottom floor", "tie"] {

@@ -1,9 +1,8 @@
 // These tests run the real main, with --tape, on a simulated machine.
 import server/scenarios { CommandResult, run_command }
-import ./main
 import ./paper { blanks }
-
-fn with_tool(scene: fn()) { scenarios.run(main.main, autostart: false, scene) }
+import ./samples { house, one_flight, porch }
+import ./tool { with_tool }
 
 fn expect_tables(args: Str, input: Str, expected: Str) {
   with_tool(() => {
@@ -12,17 +11,7 @@ fn expect_tables(args: Str, input: Str, expected: Str) {
 }
 
 test "the porch's packing is given in sixteenths" with scenarios {
-  input = """
-    units in
-    rise 6 to 7 3/4
-    going 10 to 12
-    level Path: height -40
-    flight Front: length 36, finish 1
-    level Turn: height -13 1/8, pack 1, finish 1
-    flight Side: length 21 1/2, finish 1
-    level Porch: height 9 1/4, finish 3/4
-    """
-  expect_tables("--tape", input, """
+  expect_tables("--tape", porch, """
     1 workable layout, in inches (~ means rounded)
 
     Layout  Steps    Rise   Going  Thickest packing  Range of rise
@@ -53,18 +42,7 @@ test "the porch's packing is given in sixteenths" with scenarios {
 }
 
 test "any layout can be shown, to half a millimetre" with scenarios {
-  input = """
-    rise 150 to 190
-    going 230 to 300
-    stride 580 to 650
-    marks 0.5
-    level Hall: height 0, finish 20
-    flight Lower: length 2250, finish 25
-    level Half landing: height 1385, pack 15, finish 22
-    flight Upper: length 1950, finish 25
-    level First floor: height 2630, pack 5, finish 12
-    """
-  expect_tables("--tape --layout 2", input, """
+  expect_tables("--tape --layout 2", house, """
     2 workable layouts, in millimetres (~ means rounded)
 
     Layout  Steps  Rise  Going  Thickest packing  Range of rise
@@ -216,15 +194,6 @@ test "flights that disagree have their rises in sixteenths" with scenarios {
       They have no rise in common.
       """
   })
-}
-
-fn one_flight(settings: Str, length: Str, top: Str) -> Text {
-  """
-    {settings.replace("; ", "\n")}
-    level Hall: height 0
-    flight Main: length {length}
-    level Gallery: height {top}
-    """
 }
 
 test "a flight that falls between two counts has its rises rounded" with scenarios {
