@@ -1,5 +1,5 @@
 import ./lengths { ticks_per_unit }
-import ./samples { house_limits, roomy_stair }
+import ./samples { all_flights, house_limits, roomy_stair }
 import ./stairs { Bounds }
 import ./tiny_model
 
@@ -81,7 +81,7 @@ fn check_reason(take single: Stair, reason: Reason) -> Str {
 
 // Checks the answer for a stair against the model, and returns its kind.
 fn check_answer(stair: Stair) -> Str {
-  flights = List.filled_by(stair.flights.size, flight => flight)
+  flights = all_flights(stair)
   is_solved = not layouts.solve(stair).is_empty()
   expect is_solved == tiny_model.can_build(stair, flights)
   if is_solved { return "solved" }

@@ -3,7 +3,7 @@ import server/scenarios { run_command }
 import ./drawn
 import ./full_size_model { Rise, Way }
 import ./paper { Quoted, blanks, exact, range_ends }
-import ./samples { house_limits, roomy_stair }
+import ./samples { all_flights, house_limits, roomy_stair }
 import ./stairs { Bounds, Limits }
 import ./tool { with_tool }
 import ./typist
@@ -311,7 +311,7 @@ fn check_misfits(
 
 // Types a stair into the real main, checks all of its message, and returns what kind it was.
 fn check_message(stair: Stair, edit rng: Rng, tape: Bool = false) -> List<Text> {
-  flights = List.filled_by(stair.flights.size, flight => flight)
+  flights = all_flights(stair)
   run = run_command(if tape { "--tape" } else { "" }, input: typist.file(stair, edit rng))
   if full_size_model.can_build(stair, flights) {
     expect run.exit_code == 0

@@ -1,11 +1,9 @@
 import random
 import ./drawn
 import ./full_size_model
-import ./samples { roomy_stair }
+import ./samples { all_flights, roomy_stair }
 import ./search
 import ./tiny_model
-
-fn all_flights(stair: Stair) -> List<Int> { List.filled_by(stair.flights.size, flight => flight) }
 
 test "it agrees with a model that tries every step height" (seed: u64) {
   stair = tiny_model.tiny_stair(seed)
@@ -53,6 +51,6 @@ test "twenty loose landings don't multiply the work" {
   loose = List.filled_by(20, level => "height {level * 1700}, pack 500")
   for (top, works) in [("height 34640", true), ("height 34680", false)] {
     levels = loose + ["height 34000", "height 34320", top]
-    expect has_layout(roomy_stair(levels.map(level => level[..]))) == works
+    expect has_layout(roomy_stair(levels)) == works
   }
 }

@@ -332,7 +332,7 @@ test "a damaged file is answered or refused, and never crashes" (position: u16, 
 test "a stair with more layouts than memory holds is stopped with advice" {
   sim.allow_panics(1)
   levels = List.filled_by(20, level => "height {level * 1700}, pack 500")
-  stair = samples.roomy_stair(levels.map(level => level[..]))
+  stair = samples.roomy_stair(levels)
   expect answer_within(1 << 22, stair, usual_request) fails :unfinished(
     "there are too many counts of steps to try: allow less packing, or narrow the rise"
   )
@@ -447,7 +447,7 @@ test "the work grows with the counts that suit, and not with all pairs of counts
     else => {}
   }
 
-  _ = quick_answer(samples.stair(limits, entries.map(entry => entry[..])))
+  _ = quick_answer(samples.stair(limits, entries))
 }
 
 test "the remedies for a tower of twenty flights are found quickly" (seed: u64) {
@@ -460,7 +460,7 @@ test "the remedies for a tower of twenty flights are found quickly" (seed: u64) 
     entries += ["length {rng.between(2200, 3000)}", "height {height}, pack {packing}"]
   }
 
-  stair = samples.stair(house_limits, entries.map(entry => entry[..]))
+  stair = samples.stair(house_limits, entries)
   output = tasks.isolated(
     limits: tasks.Limits { cpu: :total(1s) },
     () => advice_within(1 << 24, stair),

@@ -44,14 +44,14 @@ test "a landing that can't be cut by the whole amount is cut as far as it can be
 test "a landing with no room for more packing doesn't hold the others back" {
   limits = "rise 170 to 170; going 230 to 300; steps 1 to 1"
   levels = ["height 0", "height 160, pack 1000000", "height 320", "height 480", "height 680"]
-  stair = samples.stair(limits, levels.join(";length 0;").split(';').list())
+  stair = samples.with_flights_of("length 0", limits, levels)
   expect listed(stair) == [[(:pack(2), 20), (:pack(3), 30)]]
 }
 
 test "a landing whose packing is nearly at its limit can use what's left either way" {
   limits = "rise 1000 to 1000; going 1 to 1"
   low = ["height -1006", "length 0", "height 0, pack 999994", "length 0", "height 1000"]
-  expect listed(samples.stair(limits, low + ["length 0", "height 1994"]))
+  expect listed(samples.stair(limits, low[..] + ["length 0", "height 1994"]))
     == [[(:cut(1), 6), (:cut(2), 6)]]
 
   high = [
@@ -61,6 +61,6 @@ test "a landing whose packing is nearly at its limit can use what's left either 
     "length 0",
     "height 2006",
   ]
-  expect listed(samples.stair(limits, high + ["length 0", "height 3000"]))
+  expect listed(samples.stair(limits, high[..] + ["length 0", "height 3000"]))
     == [[(:pack(1), 6), (:cut(2), 6)]]
 }

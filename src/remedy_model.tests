@@ -2,6 +2,7 @@
 // one. It tries each amount in turn, and asks full_size_model.tests whether the changed stair can
 // be built.
 import ./full_size_model
+import ./samples { all_flights }
 import ./stairs { Bounds, Stair }
 
 const largest = 1_000_000 * 8000
@@ -32,9 +33,7 @@ pub fn mended(stair: Stair) -> List<Mended> {
   found
 }
 
-pub fn can_build(stair: Stair) -> Bool {
-  full_size_model.can_build(stair, List.filled_by(stair.flights.size, flight => flight))
-}
+pub fn can_build(stair: Stair) -> Bool { full_size_model.can_build(stair, all_flights(stair)) }
 
 // Adds a graduation at a time, until the stair can be built or `change` says that's too far.
 fn first_built(stair: Stair, change: fn(Int) -> Stair?) -> Stair? {

@@ -7,7 +7,7 @@ pub const porch: Str = embed "../examples/porch.stair"
 pub const tower: Str = embed "../examples/tower.stair"
 
 // Builds a stair from the fields of its levels and flights, taken in turn from the bottom.
-pub fn stair(limits: Str, entries: [Str]) -> Stair {
+pub fn stair<T: Shown>(limits: Str, entries: [T]) -> Stair {
   var text = limits.replace(";", "\n")
   for index, fields in entries {
     start = if index % 2 == 0 { "level L{index / 2}" } else { "flight F{index / 2}" }
@@ -20,8 +20,17 @@ pub fn stair(limits: Str, entries: [Str]) -> Stair {
 pub const house_limits = "rise 150 to 190; going 230 to 300"
 
 // Builds a house's stair from the fields of its levels, with ample space for each flight.
-pub fn roomy_stair(levels: [Str]) -> Stair {
-  stair(house_limits, levels.join(";length 9000;").split(';').list())
+pub fn roomy_stair<T: Shown>(levels: [T]) -> Stair {
+  with_flights_of("length 9000", house_limits, levels)
+}
+
+// Builds a stair from the fields of its levels, with the same flight between each two.
+pub fn with_flights_of<T: Shown>(flight: Str, limits: Str, levels: [T]) -> Stair {
+  stair(limits, levels.flat_map(level => ["{flight}", "{level}"])[1..])
+}
+
+pub fn all_flights(stair: Stair) -> List<Int> {
+  List.filled_by(stair.flights.size, flight => flight)
 }
 
 // The file for a stair of one flight. Its length and its two heights can each be followed by more

@@ -28,7 +28,7 @@ fn tower(packing: Int) -> Stair {
   }
 
   entries += ["length 1750", "height 33760"]
-  samples.stair("rise 100 to 220; going 250 to 300", entries.map(entry => entry[..]))
+  samples.stair("rise 100 to 220; going 250 to 300", entries)
 }
 
 // The first line of each remedy.
@@ -89,7 +89,7 @@ fn tower_with_short_flight(rise: Int, edit rng: Rng) -> Stair {
   }
 
   limits = "rise {rng.between(50, 100)} to {rise + [0, 1, 10][rng.below(3)]}; going 250 to 300"
-  samples.stair(limits, entries.map(entry => entry[..]))
+  samples.stair(limits, entries)
 }
 
 // Returns how many layouts there are. The slow solver is spared the rises that are too low.
@@ -132,7 +132,7 @@ test "a tower gets its layouts or its reason quickly, when every flight is short
     )
   }
 
-  stair = samples.stair("rise 170 to 170; going 250 to 300", entries.map(entry => entry[..]))
+  stair = samples.stair("rise 170 to 170; going 250 to 300", entries)
   check_tower(stair, match spare {
     0 => [counts]
     1 => List.filled_by(20, fewer => List.filled_by(20, i => counts[i] - Int(i == fewer)))
