@@ -1,19 +1,11 @@
 // These tests run the real main on a simulated machine.
-import random
-import sim
-import tasks
 import server/scenarios { CommandResult, run_command, write_file }
-import ./drawn
-import ./full_size_model
-import ./samples { house, house_limits, one_flight, porch, tower }
-import ./stairs { Flight, Level }
+import ./samples { house, house_limits, one_flight, porch, tower, usual_request }
 import ./tool { with_tool }
 
 const house_output: Str = embed "../examples/house.out"
 const porch_output: Str = embed "../examples/porch.out"
 const tower_output: Str = embed "../examples/tower.out"
-
-const usual_request = Request { layout: 1, max_rows: 10, style: :decimals }
 
 fn refusal(code: u8, message: Str) -> CommandResult {
   CommandResult { exit_code: code, stderr: "equal-steps: {message}\n" }
@@ -327,146 +319,4 @@ test "a damaged file is answered or refused, and never crashes" (position: u16, 
   stair = stair_file.parse(input.utf8_lossy()) catch _ { return }
   output = answers.answer(stair, usual_request) catch :no_layout(_) { return }
   expect output.contains("Marks, to the nearest")
-}
-
-test "a stair with more layouts than memory holds is stopped with advice" {
-  sim.allow_panics(1)
-  levels = List.filled_by(20, level => "height {level * 1700}, pack 500")
-  stair = samples.roomy_stair(levels)
-  expect answer_within(1 << 22, stair, usual_request) fails :unfinished(
-    "there are too many counts of steps to try: allow less packing, or narrow the rise"
-  )
-}
-
-// Adds twenty flights at the bottom, whose landings can each be packed by three steps.
-fn with_loose_flights(stair: Stair) -> Stair {
-  rise = stair.limits.rise.most
-  levels = List.filled_by(20, index => Level {
-    name: "Loose {index}",
-    height: stair.levels[0].height - (20 - index) * 10 * rise,
-    max_packing: 3 * rise,
-    finish: 0,
-  })
-
-  flights = levels.map(level => Flight { name: level.name, length: 100 * rise, finish: 0 })
-  Stair { ..stair, levels: levels + stair.levels, flights: flights + stair.flights }
-}
-
-test "a flight that can't be built is named, however many ways there are to reach it" {
-  stair = with_loose_flights(samples.roomy_stair(["height 0", "height 100"]))
-  expect answer_within(1 << 22, stair, usual_request) fails :no_layout("""
-    no layout works.
-
-    Flight 'F0' has no whole count of steps with a rise of 150 to 190.
-      1 step: only 100
-    """)
-}
-
-test "flights that fail on their own are named in little memory, whatever is below" (seed: u64) {
-  var rng = random.new(seed)
-  stair = with_loose_flights(drawn.stair(0.3, edit rng))
-  alone = List.filled_by(stair.flights.size, flight => stair.section(flight, flight))
-  failing = alone.filter(single => not full_size_model.can_build(single, [0]))
-  if failing.is_empty() or full_size_model.comfortable(alone[0]) is none { return }
-
-  _ = answer_within(1 << 20, stair, usual_request) catch :no_layout(message) {
-    named = message.split_text("Flight '")[1..].map(reason => "{reason.cut('\'').0}")
-    expect named == failing.map(single => single.flights[0].name)
-    return
-  }
-
-  panic("a layout was offered")
-}
-
-test "flights that disagree are named, however many ways there are to reach them" {
-  stair = with_loose_flights(samples.roomy_stair(["height 0", "height 320", "height 680"]))
-  message = answer_within(1 << 22, stair, usual_request) catch :no_layout(reason) { reason }
-  expect message.starts_with("no layout works: flights 'F0' and 'F1' disagree.")
-}
-
-test "a search for remedies is stopped if a mended stair has more layouts than memory holds" {
-  sim.allow_panics(1)
-  stair = with_loose_flights(samples.stair(house_limits, ["height 0", "length 0", "height 340"]))
-  expect advice_within(1 << 22, stair) fails :unfinished(
-    "the search for remedies couldn't finish: there are too many counts of steps to try"
-  )
-}
-
-// The start of the answer. A test counts loop passes in place of time, so the limit is steady.
-fn quick_answer(stair: Stair) -> Text {
-  output = tasks.isolated(
-    limits: tasks.Limits { cpu: :total(200ms) },
-    () => answers.answer(stair, Request {
-      ..usual_request,
-      max_rows: 1,
-    }) catch :no_layout(message) {
-      message
-    },
-  ) catch tasks.StopReport(stop) {
-    panic("{stop}")
-  }
-
-  output.lines()[0]
-}
-
-fn two_long_flights(top: Str) -> Stair {
-  entries = ["height 0", "length 1000000", "height 10000", "length 1000000", "height {top}"]
-  samples.stair("rise 1 to 1000; going 1 to 300", entries)
-}
-
-test "two flights of up to 10,000 steps are solved quickly" {
-  expect quick_answer(two_long_flights("20000")).starts_with("9,991 workable layouts")
-}
-
-test "two flights of up to 10,000 steps are quickly found to disagree" {
-  expect quick_answer(two_long_flights("20000.001"))
-    == "no layout works: flights 'F0' and 'F1' disagree."
-}
-
-// Each of these has thousands of counts for a flight, but not many more for the stair as a whole.
-test "the work grows with the counts that suit, and not with all pairs of counts" (seed: u64) {
-  var rng = random.new(seed)
-  var limits = "rise 1 to 1000; going 1 to 300", entries: List<Text> = ["height 0"], height = 0
-  for _ in 0..rng.between(1, 3) {
-    height += rng.between(3000, 6000)
-    entries += ["length 1000000", "height {height}.00{rng.below(2)}, pack 0.00{rng.below(2)}"]
-  }
-
-  // A loose level allows the flight at it almost any count, so that something else has to decide.
-  loose = "height {height + 1}, pack 20000"
-  match rng.below(4) {
-    0 => entries += ["length {rng.below(3)}", loose]
-    1 => {
-      limits.add("; steps 1 to 50")
-      entries += ["length 1000000", loose]
-    }
-    2 => {
-      limits = "rise 1 to 1; going 1 to 300; marks 0.1"
-      entries += ["length 1000000", loose, "length 1000000", "height {height + 5000}"]
-    }
-    else => {}
-  }
-
-  _ = quick_answer(samples.stair(limits, entries))
-}
-
-test "the remedies for a tower of twenty flights are found quickly" (seed: u64) {
-  var rng = random.new(seed)
-  floor_packing = rng.below(2) * 10
-  var entries: List<Text> = ["height 0, pack {floor_packing}"], height = 0
-  for level in 1..=20 {
-    height += rng.between(1350, 1650)
-    packing = if level == 20 { floor_packing } else { rng.between(0, 60) }
-    entries += ["length {rng.between(2200, 3000)}", "height {height}, pack {packing}"]
-  }
-
-  stair = samples.stair(house_limits, entries)
-  output = tasks.isolated(
-    limits: tasks.Limits { cpu: :total(1s) },
-    () => advice_within(1 << 24, stair),
-  ) catch tasks.StopReport(stop) {
-    panic("{stop}")
-  }
-
-  expect output.contains("1. ")
 }

@@ -1,10 +1,14 @@
 // Stairs for the other tests to share.
+import ./answers { Request }
 import ./stair_file
 import ./stairs { Stair }
 
 pub const house: Str = embed "../examples/house.stair"
 pub const porch: Str = embed "../examples/porch.stair"
 pub const tower: Str = embed "../examples/tower.stair"
+
+// What the command asks for when it has no options.
+pub const usual_request = Request { layout: 1, max_rows: 10, style: :decimals }
 
 // Builds a stair from the fields of its levels and flights, taken in turn from the bottom.
 pub fn stair<T: Shown>(limits: Str, entries: [T]) -> Stair {
