@@ -1,6 +1,7 @@
 #!/bin/sh
 # Runs the built program, $PROGRAM, on stairs as large as its numbers allow.
 set -eu
+. "$(dirname "$0")/helpers.sh"
 
 # Prints a stair a kilometre high, whose top floor is $1 above where steps of 170 would put it.
 kilometre_stair() {
@@ -21,14 +22,10 @@ kilometre_stair 1 | "$PROGRAM" --tape > taped
 grep -q ' only ~170$' taped
 [ "$(sed -n '/^Marks/,$p' taped)" = "$(sed -n '/^Marks/,$p' out)" ]
 
-code=0
-kilometre_stair 12 | "$PROGRAM" 2> err || code=$?
-[ "$code" = 1 ]
+kilometre_stair 12 | expect_exit 1 "$PROGRAM"
 grep -q "and 'Last' disagree" err
 
-code=0
-kilometre_stair 12 | "$PROGRAM" --remedies > out 2> err || code=$?
-[ "$code" = 1 ]
+kilometre_stair 12 | expect_exit 1 "$PROGRAM" --remedies
 grep -q '^  level L587: height 997895, pack 17, finish 0$' out
 
 # Prints two flights of up to 200,000 steps, with the top floor at $1.
@@ -43,28 +40,22 @@ grep -q '^199,801 workable layouts' out
 long_flights 400000 | "$PROGRAM" --tape --list 199801 > out
 grep -Eq '^199801 +200000 \+ 200000 +1 ' out
 
-code=0
-long_flights 400000.001 | "$PROGRAM" 2> err || code=$?
-[ "$code" = 1 ]
+long_flights 400000.001 | expect_exit 1 "$PROGRAM"
 grep -q "flights 'F' and 'G' disagree" err
 
 # No two of its 399,601 rises look the same.
 [ "$(awk '/ only / { print $NF }' err | tr -d '~' | sort -u | wc -l)" -eq 399601 ]
 
-# Many of them share a graduation, so --tape gives the same decimals.
-code=0
-long_flights 400000.001 | "$PROGRAM" --tape 2> taped || code=$?
-[ "$code" = 1 ]
-
 # The build that's tested can add notes about its timing, so only the message is compared.
-message() { sed -n '/^equal-steps: /,/^Try --remedies/p' "$1"; }
-message err > expected
+message() { sed -n '/^equal-steps: /,/^Try --remedies/p' err; }
+message > expected
 [ -s expected ]
-message taped | cmp expected -
 
-code=0
-long_flights 400000.001 | "$PROGRAM" --remedies > out 2> err || code=$?
-[ "$code" = 1 ]
+# Many of the rises share a graduation, so --tape gives the same decimals.
+long_flights 400000.001 | expect_exit 1 "$PROGRAM" --tape
+message | cmp expected -
+
+long_flights 400000.001 | expect_exit 1 "$PROGRAM" --remedies
 grep -q "^1. pack 'B' 1 more; steps " out
 
 # Prints a tower whose landings are each 10 too high, and may be packed by $1.
@@ -80,9 +71,7 @@ tower 178 | "$PROGRAM" > out
 grep -q '^1 workable layout,' out
 
 for packing in 10 177; do
-  code=0
-  tower "$packing" | "$PROGRAM" --remedies > out 2> err || code=$?
-  [ "$code" = 1 ]
+  tower "$packing" | expect_exit 1 "$PROGRAM" --remedies
   grep -q '^  level L19: height 32082, pack 178, finish 0$' out
 done
 
@@ -96,9 +85,7 @@ loose_stair() {
   printf 'flight Last: length 0\nlevel Top: height 36340\n'
 }
 
-code=0
-loose_stair | "$PROGRAM" --remedies > out 2> err || code=$?
-[ "$code" = 3 ]
+loose_stair | expect_exit 3 "$PROGRAM" --remedies
 [ ! -s out ]
 grep -q "Flight 'Last' needs a length of 230" err
 grep -q "the search for remedies couldn't finish" err
@@ -114,9 +101,7 @@ level Bottom: height -1000000
 flight Only: length 1000000, finish 1000000
 level Top: height 1000000, pack 1000000, finish 1000000
 END
-code=0
-"$PROGRAM" extreme 2> err || code=$?
-[ "$code" = 2 ]
+expect_exit 2 "$PROGRAM" extreme
 grep -q 'a finish of 1000000, which is thicker than the lowest rise, 1$' err
 
 sed '/^flight/s/finish 1000000/finish 1/' extreme | "$PROGRAM" > out
@@ -136,12 +121,8 @@ level Bottom: height -1000000
 flight Only: length 0
 level Top: height 1000000, pack 1000000, finish 1000000
 END
-code=0
-"$PROGRAM" longest 2> err || code=$?
-[ "$code" = 1 ]
+expect_exit 1 "$PROGRAM" longest
 grep -q 'needs a length of 3999998000000 for 3999999 steps' err
 
-code=0
-"$PROGRAM" --remedies longest > out 2> err || code=$?
-[ "$code" = 1 ]
+expect_exit 1 "$PROGRAM" --remedies longest
 [ "$(cat out)" = 'No remedy found.' ]
