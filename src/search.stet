@@ -78,8 +78,6 @@ fn climb_until_multiplying(stair: Stair, start: Size, edit found: List<Plan>) ->
   claim are_all_plans(stair, result + 1, found) and are_in_order(found)
 
   for flight in start..stair.flights.size {
-    invariant are_all_plans(stair, flight + 1, found) and are_in_order(found)
-
     if flight > start and are_multiplying(found) { return flight }
     found = climb(stair, flight, found)
   }

@@ -76,10 +76,6 @@ proof fn more_is_looser(stair: Stair, less: Amounts, tight: Stair, more: Amounts
     is_changed(stair, less, tight),
     is_changed(stair, more, loose)
   claim is_looser(tight, loose)
-
-  prove every change: Change {
-    remedy_rules.ticks(stair, less, change) <= remedy_rules.ticks(stair, more, change)
-  }
 }
 
 proof fn packing_still_fits(tight: Level, loose: Level, packing: Int, scale: Positive) {
@@ -102,7 +98,6 @@ proof fn attempt_carries_over(tight: Stair, loose: Stair, rise: Fraction, attemp
   prove every flight in 0..loose.flights.size {
     agreement.builds(loose, flight, rise, carried)
   } by {
-    prove agreement.builds(tight, flight, rise, attempt)
     packing_still_fits(
       tight.levels[flight],
       loose.levels[flight],
