@@ -77,7 +77,13 @@ fn round(ticks: Fraction, places: Size) -> i128 {
 // Returns what to round a failure's rises to, so that no two look the same. That's the style's
 // usual precision, or else enough decimal places.
 pub fn precision_for(values: [Fraction], style: Style, graduation: Positive) -> Precision {
+  // Decimals have the fewest places that will do.
   claim if style is :decimals { result == :places(places_for(values, 3)) }
+
+  claim if style is :tape and result is :places(places) {
+    is_under_a_thousandth = 1000 * graduation < ticks_per_unit
+    places == places_for(values, if is_under_a_thousandth { 4 } else { 3 })
+  }
 
   // Graduations are given up only if two different values would share one.
   claim if style is :tape {
